@@ -1,0 +1,77 @@
+// What the caller says about an experiment, and the checks that it has to pass.
+
+// Includes both of its ends.
+pub data Range { low: F64, high: F64 }
+
+// This is false for a NaN.
+pub fn Range.has(self, value: F64) -> Bool { @low <= value <= @high }
+
+fn Range.is_valid(self) -> Bool { @low.is_finite() and @high.is_finite() and @low < @high }
+
+// What more output does to the reading. A heater raises it, and a cooler lowers it.
+pub table Effect | sign: F64 {
+  raises         | 1.0
+  lowers         | -1.0
+}
+
+pub data Settings {
+  // The reading to swing around.
+  target: F64,
+  // A reading outside these limits ends the experiment.
+  safe_readings: Range,
+  // The output before the experiment, which is restored when it ends.
+  original_output: F64,
+  permitted_outputs: Range,
+  // The most that the output moves to either side of its center.
+  step: F64,
+  // How long the whole experiment may take, including `noise_time`.
+  time_limit: Duration,
+  // How long to hold the original output and measure the noise.
+  noise_time: Duration = 10s,
+  effect: Effect = :raises,
+  // How many consecutive cycles have to agree.
+  required_cycles: Int = 3,
+  // How far those cycles' periods, and their heights, may differ. 0.05 is 5% of the smallest.
+  tolerance: F64 = 0.05,
+  // The reading has to pass the target by at least this much to flip the output, however little
+  // noise there is. A sensor that reads in coarse steps needs about one of its steps here.
+  min_hysteresis: F64 = 0.0,
+}
+
+// Each case is named after the setting that's wrong.
+pub table BadSetting | requirement: Str {
+  safe_readings      | "finite, with low below high"
+  permitted_outputs  | "finite, with low below high"
+  target             | "strictly between the ends of safe_readings"
+  original_output    | "within permitted_outputs"
+  step               | "finite and above 0"
+  noise_time         | "0 or more"
+  time_limit         | "longer than noise_time"
+  required_cycles    | "2 or more"
+  tolerance          | "above 0 and below 1"
+  min_hysteresis     | "0 or more, and less than the distance from target to either safety limit"
+}
+
+BadSetting is Shown {
+  fn text(self) -> Text { "{@name} must be {@requirement}" }
+}
+
+// Each test says what's right and is then negated, so that a NaN fails it.
+pub fn Settings.mistake(self) -> BadSetting? {
+  if not @safe_readings.is_valid() { return :safe_readings }
+  if not @permitted_outputs.is_valid() { return :permitted_outputs }
+  if not @has_room_for(0.0) { return :target }
+  if not @permitted_outputs.has(@original_output) { return :original_output }
+  if not (@step.is_finite() and @step > 0.0) { return :step }
+  if @noise_time < 0s { return :noise_time }
+  if @time_limit <= @noise_time { return :time_limit }
+  if @required_cycles < 2 { return :required_cycles }
+  if not (0.0 < @tolerance < 1.0) { return :tolerance }
+  if not (@min_hysteresis >= 0.0 and @has_room_for(@min_hysteresis)) { return :min_hysteresis }
+  none
+}
+
+// Whether a reading can pass the target by more than `distance`, on both sides, and still be safe.
+pub fn Settings.has_room_for(self, distance: F64) -> Bool {
+  @safe_readings.low < @target - distance and @target + distance < @safe_readings.high
+}
