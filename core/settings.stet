@@ -52,7 +52,7 @@ pub table BadSetting | requirement: Str {
   min_hysteresis     | "0 or more, and less than the distance from target to either safety limit"
 }
 
-BadSetting is Shown {
+pub BadSetting is Shown {
   fn text(self) -> Text { "{@name} must be {@requirement}" }
 }
 
