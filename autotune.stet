@@ -7,6 +7,8 @@
 pub module
 
 import ./core/failure
+import ./core/noise { NoiseMeter }
+import ./core/relay { Relay, hysteresis_for }
 import ./core/settings as configuration
 
 pub type Settings = configuration.Settings
@@ -15,7 +17,7 @@ pub type Effect = configuration.Effect
 pub type BadSetting = configuration.BadSetting
 pub type Failure = failure.Failure
 
-type Stage = holding | failed(Failure)
+type Stage = measuring_noise(NoiseMeter) | swinging(Relay) | failed(Failure)
 
 // When the first and the latest readings were taken, by the caller's clock.
 type Times { first: Duration, latest: Duration }
@@ -25,7 +27,7 @@ pub type Tuner { pub readonly settings: Settings, stage: Stage, times: Times? = 
 
 pub fn Tuner.new(settings: Settings) -> Tuner fails BadSetting {
   if settings.mistake() is some(mistake) { fail mistake }
-  Tuner { settings, stage: :holding }
+  Tuner { settings, stage: :measuring_noise(NoiseMeter.new()) }
 }
 
 // Takes a reading, and returns the output to apply until the next one. `now` is the time of the
@@ -45,15 +47,17 @@ pub fn Tuner.cancel(edit self) -> F64 {
   @output()
 }
 
-pub fn Tuner.is_running(self) -> Bool { @stage is :holding }
+pub fn Tuner.is_running(self) -> Bool { @stage is :measuring_noise(_) | :swinging(_) }
 
 // The output that should be applied now.
-pub fn Tuner.output(self) -> F64 { @settings.original_output }
+pub fn Tuner.output(self) -> F64 {
+  if @stage is :swinging(relay) { relay.output(@settings) } else { @settings.original_output }
+}
 
 // Says why there are no gains.
 pub fn Tuner.tuning(self) fails Failure {
   match @stage {
-    :holding => fail :still_running
+    :measuring_noise(_) | :swinging(_) => fail :still_running
     :failed(reason) => fail reason
   }
 }
@@ -61,8 +65,28 @@ pub fn Tuner.tuning(self) fails Failure {
 fn Tuner.advance(edit self, now: Duration, reading: F64) fails Failure {
   if not @settings.safe_readings.has(reading) { fail :unsafe_reading(reading) }
 
-  times = @times else Times { first: now, latest: now }
-  if now < times.latest { fail :clock_went_backward }
-  if now - times.first >= @settings.time_limit { fail :timed_out }
-  @times = Times { ..times, latest: now }
+  if @times is some(times) {
+    if now < times.latest { fail :clock_went_backward }
+
+    // A coarse clock gives several readings the same time. Only the first is measured.
+    if now == times.latest { return }
+  }
+
+  first = @times?.first else now
+  @times = Times { first, latest: now }
+  elapsed = now - first
+  if elapsed >= @settings.time_limit { fail :timed_out }
+
+  match edit @stage {
+    :measuring_noise(meter) => {
+      meter.add(elapsed, reading)
+      if elapsed >= @settings.noise_time and meter.noise() is some(noise) {
+        hysteresis = hysteresis_for(@settings, noise)
+        if not @settings.has_room_for(hysteresis) { fail :too_noisy(noise) }
+        @stage = :swinging(Relay.new(@settings, hysteresis, reading))
+      }
+    }
+    :swinging(relay) => _ = relay.follow(@settings.target, reading)
+    :failed(_) => {}
+  }
 }

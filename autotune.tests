@@ -40,3 +40,56 @@ test "the caller can cancel" {
   expect tuner.cancel() == 40.0
   expect tuner.tuning() fails :canceled
 }
+
+// A tuner that has just measured 10 seconds of readings, which jitter around the target.
+fn after_noise(settings: Settings, jitter: F64) -> Tuner {
+  var tuner = Tuner.new(settings)
+  for tick in 0..100 {
+    reading = settings.target + (if tick % 2 == 0 { jitter } else { -jitter })
+    expect tuner.update(tick * 100ms, reading) == settings.original_output
+  }
+
+  _ = tuner.update(10s, settings.target)
+  tuner
+}
+
+fn outputs_for(edit tuner: Tuner, readings: [F64]) -> List<F64> {
+  List.filled_by(readings.size, i => tuner.update(11s + i * 1s, readings[i]))
+}
+
+test "the output flips when the reading crosses the target" {
+  var heater = after_noise(oven, 0.0)
+  expect outputs_for(edit heater, [60.0, 60.1, 60.0, 59.9]) == [50.0, 30.0, 30.0, 50.0]
+  var cooler = after_noise(Settings { ..oven, effect: :lowers }, 0.0)
+  expect outputs_for(edit cooler, [60.0, 60.1, 60.0, 59.9]) == [30.0, 50.0, 50.0, 30.0]
+}
+
+test "a crossing has to clear the noise, and the least hysteresis" {
+  (jitter, min_hysteresis) = each((0.25, 0.0), (0.0, 1.0), (0.25, 0.5))
+  var tuner = after_noise(Settings { ..oven, min_hysteresis }, jitter)
+  expect outputs_for(edit tuner, [60.9, 61.1, 59.1, 58.9]) == [50.0, 30.0, 30.0, 50.0]
+}
+
+test "a step is cut short at the ends of the permitted range" {
+  var tuner = after_noise(Settings { ..oven, step: each(70.0, F64.max_value()) }, 0.0)
+  expect outputs_for(edit tuner, [59.0, 61.0]) == [100.0, 0.0]
+}
+
+test "an unsafe reading in mid-swing restores the output, even at a repeated time" {
+  var tuner = after_noise(oven, 0.0)
+  expect tuner.update(each(10s, 11s), 81.0) == 40.0
+  expect outputs_for(edit tuner, [59.0, 61.0]) == [40.0, 40.0]
+  expect tuner.tuning() fails :unsafe_reading(_)
+}
+
+test "a slow sensor's noise is measured for 20 readings" {
+  var tuner = Tuner.new(oven)
+  for tick in 0..19 { expect tuner.update(tick * 5s, 60.0) == 40.0 }
+  expect tuner.update(95s, 60.0) == 50.0
+}
+
+test "the output never moves if the noise leaves no room to swing" {
+  tuner = after_noise(oven, 6.0)
+  expect tuner.output() == 40.0
+  expect tuner.tuning() fails :too_noisy(_)
+}

@@ -5,6 +5,8 @@ pub type Failure =
   | still_running
   | unsafe_reading(F64)
   | clock_went_backward
+  // A swing that stood clear of noise with this standard deviation would pass a safety limit.
+  | too_noisy(F64)
   | canceled
   | timed_out
 
@@ -14,6 +16,8 @@ pub Failure is Shown {
       :still_running => "the experiment is still running"
       :unsafe_reading(reading) => "the reading {reading} was outside safe_readings: check the sensor and effect, or use a smaller step"
       :clock_went_backward => "the time went backward: use a monotonic clock"
+      :too_noisy(noise) =>
+        "noise of {noise} leaves no room to swing within safe_readings: filter the reading"
       :canceled => "the experiment was canceled"
       :timed_out => "time ran out"
     }

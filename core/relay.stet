@@ -1,0 +1,48 @@
+// The two values that the output flips between.
+
+import ./settings { Range, Settings }
+
+// Noise has to carry a reading across twice this many standard deviations to flip the output
+// straight back, which it seldom does even in thousands of readings.
+const hysteresis_per_noise = 4.0
+
+// How far the reading has to pass the target to flip the output.
+pub fn hysteresis_for(settings: Settings, noise: F64) -> F64 {
+  max(hysteresis_per_noise * noise, settings.min_hysteresis)
+}
+
+pub type Relay {
+  pub readonly levels: Range,
+  pub readonly hysteresis: F64,
+  // Whether the reading is being pushed up. For a cooler, that's done by the low level.
+  pub readonly is_pushing_up: Bool,
+}
+
+// Starts by pushing `reading` toward the target.
+pub fn Relay.new(settings: Settings, hysteresis: F64, reading: F64) -> Relay {
+  levels = levels_around(settings.original_output, settings.step, settings.permitted_outputs)
+  Relay { levels, hysteresis, is_pushing_up: reading <= settings.target }
+}
+
+pub fn Relay.output(self, settings: Settings) -> F64 {
+  if @is_pushing_up == (settings.effect == :raises) { @levels.high } else { @levels.low }
+}
+
+// Flips if the reading has crossed the target, and says whether it did.
+pub fn Relay.follow(edit self, target: F64, reading: F64) -> Bool {
+  has_crossed = if @is_pushing_up {
+    reading > target + @hysteresis
+  } else {
+    reading < target - @hysteresis
+  }
+
+  if has_crossed { @is_pushing_up = not @is_pushing_up }
+  has_crossed
+}
+
+fn levels_around(center: F64, step: F64, permitted: Range) -> Range {
+  Range {
+    low: (center - step).clamp(permitted.low, permitted.high),
+    high: (center + step).clamp(permitted.low, permitted.high),
+  }
+}
