@@ -1,4 +1,5 @@
 // Values that the tests of several modules start from.
+import ./cycles { Cycle }
 import ./settings { Range, Settings }
 
 pub const oven = Settings {
@@ -8,4 +9,15 @@ pub const oven = Settings {
   permitted_outputs: Range { low: 0.0, high: 100.0 },
   step: 10.0,
   time_limit: 1h,
+}
+
+pub const steady = Cycle {
+  number: 2,
+  start: 200s,
+  period: 100s,
+  high_time: 50s,
+  outputs: Range { low: 30.0, high: 50.0 },
+  height: 2.0,
+  third_harmonic: 0.1,
+  readings: 100,
 }

@@ -1,0 +1,84 @@
+// Completed cycles, and the rule for when they're good enough to take gains from.
+
+import ./settings { Range, Settings }
+
+// With fewer readings, a cycle shows how often the sensor is read, and not how the process behaves.
+const min_readings = 10
+
+// A cycle is lopsided unless the output is high for this share of it.
+const balanced_duty = Range { low: 0.45, high: 0.55 }
+
+// A swing has to be this many standard deviations of noise high. Noise can flip the output by
+// itself, but the sine wave that fits it is much lower.
+const min_height_per_noise = 4.0
+
+// One swing there and back, from a flip of the output to the next flip in the same direction.
+pub data Cycle {
+  // The experiment's first cycle is number 1.
+  number: Int,
+  // Counted from the experiment's first reading.
+  start: Duration,
+  period: Duration,
+  // How long the output was at `outputs.high`.
+  high_time: Duration,
+  outputs: Range,
+  // The peak-to-peak height of the sine wave that best fits the readings.
+  height: F64,
+  // The same at three times the frequency, which is larger the sharper the swing's corners are.
+  third_harmonic: F64,
+  readings: Int,
+}
+
+// The share of the cycle for which the output was high.
+pub fn Cycle.duty(self) -> F64 { @high_time.float_seconds() / @period.float_seconds() }
+
+pub fn Cycle.mean_output(self) -> F64 { @outputs.high * @duty() + @outputs.low * (1.0 - @duty()) }
+
+pub fn Cycle.is_balanced(self) -> Bool { balanced_duty.has(@duty()) }
+
+// What keeps an experiment from offering gains.
+pub table Obstacle | explanation: Str {
+  too_few_readings | "there were too few readings to measure the noise: read more often"
+  no_crossing      | "the reading wasn't crossing the target: check effect, or allow a larger step or more time"
+  too_few_cycles   | "there were too few cycles: allow more time"
+  too_fast         | "the cycles were too short to measure: read more often, or raise min_hysteresis"
+  lost_in_noise    | "the swing was too small to tell from noise: use a larger step"
+  lopsided         | "the swing was still lopsided: allow more time, or choose a target further from what the output can just reach"
+  period_unsettled | "the period hadn't settled: remove disturbances, or allow a larger step or tolerance"
+  height_unsettled | "the height hadn't settled: remove disturbances, or allow a larger step or tolerance"
+}
+
+// The cycles that gains would come from, which are the latest `required_cycles` after the first.
+pub type History { pub readonly completed: Int = 0, pub readonly latest: List<Cycle> = [] }
+
+pub fn History.new() -> History { History {} }
+
+pub fn History.add(edit self, cycle: Cycle, settings: Settings) {
+  require cycle.number == @completed + 1
+
+  @completed = cycle.number
+  if cycle.number == 1 { return }
+  @latest.push(cycle)
+  if @latest.size > settings.required_cycles { _ = @latest.remove(0) }
+}
+
+// Returns none if the latest cycles support gains.
+pub fn History.obstacle(self, settings: Settings, noise: F64) -> Obstacle? {
+  if @latest.size < settings.required_cycles { return :too_few_cycles }
+  if not @latest.all(cycle => cycle.readings >= min_readings) { return :too_fast }
+  if not @latest.all(cycle => cycle.height > min_height_per_noise * noise) { return :lost_in_noise }
+  if not @latest.all(cycle => cycle.is_balanced()) { return :lopsided }
+  if not agree(@latest.map(cycle => cycle.period.float_seconds()), settings.tolerance) {
+    return :period_unsettled
+  }
+
+  if not agree(@latest.map(cycle => cycle.height), settings.tolerance) { return :height_unsettled }
+  none
+}
+
+// Every value is compared with the largest, and not with its neighbor, which would let a slow
+// drift through.
+fn agree(values: [F64], tolerance: F64) -> Bool {
+  largest = values.max() else return true
+  values.all(value => largest <= value * (1.0 + tolerance))
+}

@@ -1,0 +1,42 @@
+import ./samples { oven, steady }
+
+const tall = Cycle { ..steady, height: 3.0 }
+
+fn obstacle_after(cycles: [Cycle], settings: Settings = oven) -> Obstacle? {
+  var history = History.new()
+  for index, cycle in cycles { history.add(Cycle { ..cycle, number: index + 1 }, settings) }
+  history.obstacle(settings, 0.1)
+}
+
+test "the first cycle neither helps nor hinders" {
+  expect obstacle_after([steady, steady, steady]) == :too_few_cycles
+  expect obstacle_after([tall, steady, steady, steady]) is none
+}
+
+test "the cycles that agree have to be consecutive" {
+  expect obstacle_after([steady, steady, steady, tall, steady, steady]) == :height_unsettled
+  expect obstacle_after([steady, steady, steady, tall, steady, steady, steady]) is none
+}
+
+test "the caller chooses how many cycles agree, and how closely" {
+  expect obstacle_after([steady; 5], Settings { ..oven, required_cycles: 5 }) == :too_few_cycles
+  expect obstacle_after([steady; 6], Settings { ..oven, required_cycles: 5 }) is none
+  expect obstacle_after([steady, steady, tall, steady], Settings { ..oven, tolerance: 0.5 }) is none
+}
+
+test "a drift doesn't agree, even if each cycle is close to the one before" {
+  heights = [2.0, 2.06, 2.12, 2.18]
+  expect obstacle_after(heights.map(height => Cycle { ..steady, height })) == :height_unsettled
+  periods = [106s, 103s, 100s, 97s]
+  expect obstacle_after(periods.map(period => Cycle { ..steady, period })) == :period_unsettled
+}
+
+test "cycles that agree are still refused if they can't be trusted" {
+  expect obstacle_after([Cycle { ..steady, readings: 9 }; 4]) == :too_fast
+  expect obstacle_after([Cycle { ..steady, height: each(0.0, 0.39, F64.nan()) }; 4])
+    == :lost_in_noise
+  expect obstacle_after([Cycle { ..steady, high_time: each(44s, 56s) }; 4]) == :lopsided
+}
+
+expect Cycle { ..steady, high_time: each(45s, 55s) }.is_balanced()
+expect Cycle { ..steady, high_time: 25s }.mean_output() == 35.0
