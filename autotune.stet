@@ -6,24 +6,35 @@
 
 pub module
 
+import ./core/cycles { History }
 import ./core/failure
 import ./core/noise { NoiseMeter }
 import ./core/relay { Relay, hysteresis_for }
 import ./core/settings as configuration
+import ./core/swing { Swing }
+import ./core/tuning { tuning_from }
 
 pub type Settings = configuration.Settings
 pub type Range = configuration.Range
 pub type Effect = configuration.Effect
 pub type BadSetting = configuration.BadSetting
+pub type Tuning = tuning.Tuning
+pub type Cycle = cycles.Cycle
 pub type Failure = failure.Failure
+pub type Obstacle = cycles.Obstacle
 
-type Stage = measuring_noise(NoiseMeter) | swinging(Relay) | failed(Failure)
+type Stage = measuring_noise(NoiseMeter) | swinging(Swing) | tuned(Tuning) | failed(Failure)
 
 // When the first and the latest readings were taken, by the caller's clock.
 type Times { first: Duration, latest: Duration }
 
 // One experiment, which starts with its first reading.
-pub type Tuner { pub readonly settings: Settings, stage: Stage, times: Times? = none }
+pub type Tuner {
+  pub readonly settings: Settings,
+  stage: Stage,
+  times: Times? = none,
+  history: History = History.new(),
+}
 
 pub fn Tuner.new(settings: Settings) -> Tuner fails BadSetting {
   if settings.mistake() is some(mistake) { fail mistake }
@@ -51,16 +62,21 @@ pub fn Tuner.is_running(self) -> Bool { @stage is :measuring_noise(_) | :swingin
 
 // The output that should be applied now.
 pub fn Tuner.output(self) -> F64 {
-  if @stage is :swinging(relay) { relay.output(@settings) } else { @settings.original_output }
+  if @stage is :swinging(swing) { swing.relay.output(@settings) } else { @settings.original_output }
 }
 
-// Says why there are no gains.
-pub fn Tuner.tuning(self) fails Failure {
+// Returns what the experiment found, or fails with the reason that there are no gains.
+pub fn Tuner.tuning(self) -> Tuning fails Failure {
   match @stage {
     :measuring_noise(_) | :swinging(_) => fail :still_running
+    :tuned(found) => found
     :failed(reason) => fail reason
   }
 }
+
+// The latest cycles after the first, up to `required_cycles` of them, oldest first. They show an
+// experiment's progress, or what it was seeing when it failed.
+pub fn Tuner.latest_cycles(self) -> [Cycle] { @history.latest }
 
 fn Tuner.advance(edit self, now: Duration, reading: F64) fails Failure {
   if not @settings.safe_readings.has(reading) { fail :unsafe_reading(reading) }
@@ -75,7 +91,7 @@ fn Tuner.advance(edit self, now: Duration, reading: F64) fails Failure {
   first = @times?.first else now
   @times = Times { first, latest: now }
   elapsed = now - first
-  if elapsed >= @settings.time_limit { fail :timed_out }
+  if elapsed >= @settings.time_limit { fail :timed_out(@obstacle(elapsed)) }
 
   match edit @stage {
     :measuring_noise(meter) => {
@@ -83,10 +99,23 @@ fn Tuner.advance(edit self, now: Duration, reading: F64) fails Failure {
       if elapsed >= @settings.noise_time and meter.noise() is some(noise) {
         hysteresis = hysteresis_for(@settings, noise)
         if not @settings.has_room_for(hysteresis) { fail :too_noisy(noise) }
-        @stage = :swinging(Relay.new(@settings, hysteresis, reading))
+        @stage = :swinging(Swing.new(Relay.new(@settings, hysteresis, reading), noise, elapsed))
       }
     }
-    :swinging(relay) => _ = relay.follow(@settings.target, reading)
-    :failed(_) => {}
+    :swinging(swing) => {
+      cycle = swing.add(@settings, elapsed, reading, @history.completed + 1) else return
+      @history.add(cycle, @settings)
+      if @history.obstacle(@settings, swing.noise) is none {
+        @stage = :tuned(tuning_from(@history.latest, swing.noise))
+      }
+    }
+    :tuned(_) | :failed(_) => {}
   }
+}
+
+// What an experiment that's still running is waiting for.
+fn Tuner.obstacle(self, elapsed: Duration) -> Obstacle {
+  :swinging(swing) = @stage else return :too_few_readings
+  if swing.is_stalled(elapsed) { return :no_crossing }
+  @history.obstacle(@settings, swing.noise) else panic("cycles that agree end the experiment")
 }

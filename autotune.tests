@@ -23,7 +23,7 @@ test "the time limit counts from the first reading" {
   _ = tuner.update(start + 1h - 1us, 60.0)
   expect tuner.is_running()
   expect tuner.update(start + 1h, 60.0) == 40.0
-  expect tuner.tuning() fails :timed_out
+  expect tuner.tuning() fails :timed_out(:too_few_readings)
 }
 
 test "the clock may repeat a time, but may not go backward" {

@@ -1,5 +1,7 @@
 // Why an experiment has no gains to offer, and what to try next.
 
+import ./cycles { Obstacle }
+
 pub type Failure =
   // The experiment hasn't ended yet.
   | still_running
@@ -8,7 +10,7 @@ pub type Failure =
   // A swing that stood clear of noise with this standard deviation would pass a safety limit.
   | too_noisy(F64)
   | canceled
-  | timed_out
+  | timed_out(Obstacle)
 
 pub Failure is Shown {
   fn text(self) -> Text {
@@ -19,7 +21,7 @@ pub Failure is Shown {
       :too_noisy(noise) =>
         "noise of {noise} leaves no room to swing within safe_readings: filter the reading"
       :canceled => "the experiment was canceled"
-      :timed_out => "time ran out"
+      :timed_out(obstacle) => "time ran out, and {obstacle.explanation}"
     }
   }
 }

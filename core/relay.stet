@@ -24,8 +24,12 @@ pub fn Relay.new(settings: Settings, hysteresis: F64, reading: F64) -> Relay {
   Relay { levels, hysteresis, is_pushing_up: reading <= settings.target }
 }
 
+pub fn Relay.is_high(self, settings: Settings) -> Bool {
+  @is_pushing_up == (settings.effect == :raises)
+}
+
 pub fn Relay.output(self, settings: Settings) -> F64 {
-  if @is_pushing_up == (settings.effect == :raises) { @levels.high } else { @levels.low }
+  if @is_high(settings) { @levels.high } else { @levels.low }
 }
 
 // Flips if the reading has crossed the target, and says whether it did.

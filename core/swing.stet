@@ -1,0 +1,68 @@
+// Drives the relay, and cuts the readings that result into cycles.
+
+import ./cycles { Cycle }
+import ./relay { Relay }
+import ./settings { Settings }
+import ./wave { Wave }
+
+// A cycle that's under way. It has a `first_half` once the output has flipped back.
+type OpenCycle { start: Duration, first_half: Duration? = none, wave: Wave = Wave.new() }
+
+// Times are counted from the experiment's first reading.
+pub type Swing {
+  pub readonly relay: Relay,
+  pub readonly noise: F64,
+  start: Duration,
+  // This is none until the first flip, since the approach to the target isn't part of any cycle.
+  open: OpenCycle? = none,
+}
+
+pub fn Swing.new(relay: Relay, noise: F64, start: Duration) -> Swing {
+  Swing { relay, noise, start }
+}
+
+// If the reading completes a cycle, returns that cycle with the given number.
+pub fn Swing.add(
+  edit self,
+  settings: Settings,
+  time: Duration,
+  reading: F64,
+  number: Int,
+) -> Cycle? {
+  has_flipped = @relay.follow(settings.target, reading)
+  edit open = @open else {
+    if has_flipped { @open = OpenCycle { start: time } }
+    return none
+  }
+
+  age = time - open.start
+  open.wave.add(age, reading - settings.target)
+  if not has_flipped { return none }
+  first_half = open.first_half else {
+    open.first_half = age
+    return none
+  }
+
+  cycle = Cycle {
+    number,
+    start: open.start,
+    period: age,
+    // The relay is now back where it was for the first half.
+    high_time: if @relay.is_high(settings) { first_half } else { age - first_half },
+    outputs: @relay.levels,
+    height: open.wave.height(1),
+    third_harmonic: open.wave.height(3),
+    readings: open.wave.readings,
+  }
+
+  @open = OpenCycle { start: time }
+  cycle
+}
+
+// Whether the output has been still for the last quarter of the swing's time. Any experiment that
+// succeeds has at least six half cycles, so that's longer than one of them could have been.
+pub fn Swing.is_stalled(self, time: Duration) -> Bool {
+  open = @open else return true
+  last_flip = open.start + (open.first_half else 0s)
+  time - last_flip > (time - @start) / 4
+}

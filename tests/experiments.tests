@@ -1,0 +1,68 @@
+// Whole experiments on simulated processes.
+import autotune { Range, Settings }
+import math { pi }
+import ./process { Model, at_rest, experiment }
+
+const heater = Model { delay: 1.0, lags: [5.0] }
+const tank = Model { delay: 1.0, integrates: true }
+
+// Its swing is a triangle, which lasts four dead times and reaches one step to each side.
+test "a tank swings as the theory says" {
+  tuning = experiment(tank).tuning()
+  expect tuning.cycles.map(cycle => cycle.number) == [2, 3, 4]
+  expect tuning.period.float_seconds().is_near(4.0, 0.1)
+  expect tuning.height.is_near(20.0 * 8.0 / (pi * pi), 0.4)
+  expect tuning.holding_output.is_near(50.0, 0.1)
+}
+
+test "a heater's period is what the theory says, and so is a cooler's" {
+  (gain, effect) = each((1.0, autotune.Effect.raises), (-1.0, autotune.Effect.lowers))
+  tuning = experiment(Model { ..heater, gain }, Settings { ..at_rest, effect }).tuning()
+  expect tuning.period.float_seconds().is_near(10.0 * (2.0 * 0.2.exp() - 1.0).ln(), 0.1)
+}
+
+test "the supporting cycles follow each other with no gap" {
+  cycles = experiment(heater, Settings { ..at_rest, required_cycles: 8 }).tuning().cycles
+  expect cycles.size == 8
+  for i in 1..8 {
+    expect cycles[i].start == cycles[i - 1].start + cycles[i - 1].period
+  }
+}
+
+test "a swing that builds up slowly is waited for" {
+  expect experiment(Model { delay: 0.5, lags: [30.0, 30.0] }).tuning().cycles[0].number > 4
+}
+
+test "a noisy process is measured too" {
+  tuning = experiment(Model { ..heater, noise: 0.1 }, seed: u16(each(0..20))).tuning()
+  expect tuning.noise.is_near(0.1, 0.015)
+  expect tuning.period.float_seconds().is_near(4.3, 0.3)
+}
+
+test "a disconnected output never gets gains" {
+  model = Model { gain: 0.0, noise: each(0.0, 1.0) }
+  settings = Settings { ..at_rest, noise_time: 0s, required_cycles: 2, tolerance: 0.9 }
+  expect experiment(model, settings, u16(each(0..10))).tuning() fails :timed_out(_)
+}
+
+test "a target that's out of reach is explained, and so is the wrong effect" {
+  settings = each(Settings { ..at_rest, target: 11.0 }, Settings { ..at_rest, effect: :lowers })
+  expect experiment(heater, settings).tuning() fails :timed_out(:no_crossing)
+}
+
+test "a tank that can't be drained is stopped at its safety limit" {
+  settings = Settings { ..at_rest, safe_readings: Range { low: -500.0, high: 500.0 } }
+  expect experiment(Model { ..tank, rest_output: 35.0 }, settings).tuning() fails :unsafe_reading(_)
+}
+
+test "a process that's faster than its sensor is explained, and the advice works" {
+  model = Model { lags: [1.0] }
+  expect experiment(model).tuning() fails :timed_out(:too_fast)
+  expect experiment(model, Settings { ..at_rest, min_hysteresis: 2.0 }).tuning().height > 3.0
+}
+
+test "too short an experiment is explained, and its cycles can still be seen" {
+  tuner = experiment(tank, Settings { ..at_rest, time_limit: 24s })
+  expect tuner.tuning() fails :timed_out(:too_few_cycles)
+  expect tuner.latest_cycles().map(cycle => cycle.number) == [2, 3]
+}

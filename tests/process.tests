@@ -1,0 +1,79 @@
+// Simulated processes, which share no code with the package.
+import autotune { Range, Settings, Tuner }
+import random
+
+// A dead time and then a chain of lags, all in seconds. It rests with an output of `rest_output`
+// and a reading of 0.
+pub data Model {
+  delay: F64 = 0.0,
+  lags: List<F64> = [],
+  gain: F64 = 1.0,
+  // Like a tank's level, the reading keeps moving unless the output is exactly at rest.
+  integrates: Bool = false,
+  rest_output: F64 = 50.0,
+  noise: F64 = 0.0,
+}
+
+pub const tick = 20ms
+pub const tick_seconds = tick.float_seconds()
+
+pub const at_rest = Settings {
+  target: 0.0,
+  safe_readings: Range { low: -1000.0, high: 1000.0 },
+  original_output: 50.0,
+  permitted_outputs: Range { low: 0.0, high: 100.0 },
+  step: 10.0,
+  time_limit: 20m,
+}
+
+pub type Process {
+  model: Model,
+  in_transit: Deque<F64>,
+  stages: List<F64>,
+  rng: random.Rng,
+  // What a perfect sensor would read.
+  pub readonly value: F64,
+}
+
+// Starts as if `output` had been applied for a long time. One that integrates starts at 0.
+pub fn Process.new(model: Model, output: F64, seed: u16 = 1) -> Process {
+  drive = model.gain * (output - model.rest_output)
+  var in_transit = Deque<F64>()
+  while F64(in_transit.size) * tick_seconds < model.delay { in_transit.push_back(drive) }
+  value = if model.integrates { 0.0 } else { drive }
+  Process { model, in_transit, stages: model.lags.map(_ => drive), rng: random.new(seed), value }
+}
+
+pub fn Process.reading(edit self) -> F64 { @value + @model.noise * @rng.normal() }
+
+// Runs for one tick.
+pub fn Process.apply(edit self, output: F64) {
+  @in_transit.push_back(@model.gain * (output - @model.rest_output))
+  var signal = @in_transit.pop_front() else panic("one was just pushed")
+  for index, lag in @model.lags {
+    @stages[index] += (signal - @stages[index]) * tick_seconds / (lag + tick_seconds)
+    signal = @stages[index]
+  }
+
+  @value = if @model.integrates { @value + signal * tick_seconds } else { signal }
+}
+
+// Runs an experiment to its end, and checks every output on the way.
+pub fn experiment(model: Model, settings: Settings = at_rest, seed: u16 = 1) -> Tuner {
+  var tuner = Tuner.new(settings), process = Process.new(model, settings.original_output, seed)
+  var now = 0s
+  while tuner.is_running() {
+    output = tuner.update(now, process.reading())
+    expect settings.permitted_outputs.low <= output <= settings.permitted_outputs.high
+    expect if tuner.is_running() {
+      now < settings.time_limit
+    } else {
+      output == settings.original_output
+    }
+
+    process.apply(output)
+    now += tick
+  }
+
+  tuner
+}
