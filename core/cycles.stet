@@ -34,6 +34,8 @@ pub fn Cycle.duty(self) -> F64 { @high_time.float_seconds() / @period.float_seco
 
 pub fn Cycle.mean_output(self) -> F64 { @outputs.high * @duty() + @outputs.low * (1.0 - @duty()) }
 
+pub fn Cycle.is_measurable(self) -> Bool { @readings >= min_readings }
+
 pub fn Cycle.is_balanced(self) -> Bool { balanced_duty.has(@duty()) }
 
 // What keeps an experiment from offering gains.
@@ -65,7 +67,7 @@ pub fn History.add(edit self, cycle: Cycle, settings: Settings) {
 // Returns none if the latest cycles support gains.
 pub fn History.obstacle(self, settings: Settings, noise: F64) -> Obstacle? {
   if @latest.size < settings.required_cycles { return :too_few_cycles }
-  if not @latest.all(cycle => cycle.readings >= min_readings) { return :too_fast }
+  if not @latest.all(cycle => cycle.is_measurable()) { return :too_fast }
   if not @latest.all(cycle => cycle.height > min_height_per_noise * noise) { return :lost_in_noise }
   if not @latest.all(cycle => cycle.is_balanced()) { return :lopsided }
   if not agree(@latest.map(cycle => cycle.period.float_seconds()), settings.tolerance) {

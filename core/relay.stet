@@ -44,6 +44,19 @@ pub fn Relay.follow(edit self, target: F64, reading: F64) -> Bool {
   has_crossed
 }
 
+// Centers the levels on the mean output of a cycle that was high for the share `duty` of its time.
+pub fn Relay.recenter(edit self, settings: Settings, duty: F64) {
+  // The center moves at most halfway to either level. That keeps the old center between the new
+  // levels, so one disturbed cycle is unlikely to leave them both on the same side of the target.
+  share = duty.clamp(0.25, 0.75)
+  center = @levels.high * share + @levels.low * (1.0 - share)
+
+  // Near an end of the range both sides shrink, since cutting one short would move the center.
+  permitted = settings.permitted_outputs
+  step = min(settings.step, min(center - permitted.low, permitted.high - center))
+  @levels = levels_around(center, step, permitted)
+}
+
 fn levels_around(center: F64, step: F64, permitted: Range) -> Range {
   Range {
     low: (center - step).clamp(permitted.low, permitted.high),

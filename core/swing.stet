@@ -55,8 +55,14 @@ pub fn Swing.add(
     readings: open.wave.readings,
   }
 
+  if calls_for_correction(cycle) { @relay.recenter(settings, cycle.duty()) }
   @open = OpenCycle { start: time }
   cycle
+}
+
+// The first cycle is lopsided by how it began, and a very short one may be just a spike of noise.
+fn calls_for_correction(cycle: Cycle) -> Bool {
+  cycle.number > 1 and cycle.is_measurable() and not cycle.is_balanced()
 }
 
 // Whether the output has been still for the last quarter of the swing's time. Any experiment that

@@ -1,5 +1,5 @@
 // Whole experiments on simulated processes.
-import autotune { Range, Settings }
+import autotune { Effect, Range, Settings }
 import math { pi }
 import ./process { Model, at_rest, experiment }
 
@@ -16,7 +16,7 @@ test "a tank swings as the theory says" {
 }
 
 test "a heater's period is what the theory says, and so is a cooler's" {
-  (gain, effect) = each((1.0, autotune.Effect.raises), (-1.0, autotune.Effect.lowers))
+  (gain, effect) = each((1.0, Effect.raises), (-1.0, Effect.lowers))
   tuning = experiment(Model { ..heater, gain }, Settings { ..at_rest, effect }).tuning()
   expect tuning.period.float_seconds().is_near(10.0 * (2.0 * 0.2.exp() - 1.0).ln(), 0.1)
 }
@@ -65,4 +65,30 @@ test "too short an experiment is explained, and its cycles can still be seen" {
   tuner = experiment(tank, Settings { ..at_rest, time_limit: 24s })
   expect tuner.tuning() fails :timed_out(:too_few_cycles)
   expect tuner.latest_cycles().map(cycle => cycle.number) == [2, 3]
+}
+
+test "a lopsided swing is corrected, whichever way it leans" {
+  (gain, effect) = each((1.0, Effect.raises), (-1.0, Effect.lowers))
+  model = Model { ..each(heater, tank), gain, rest_output: each(41.0, 46.0, 58.0) }
+  tuning = experiment(model, Settings { ..at_rest, effect }).tuning()
+  expect tuning.holding_output.is_near(model.rest_output, 0.5)
+  for cycle in tuning.cycles {
+    expect cycle.outputs == tuning.cycles[0].outputs
+    expect (cycle.outputs.high - cycle.outputs.low).is_near(20.0, 1e-9)
+    expect (cycle.high_time * 2 - cycle.period).abs() <= cycle.period / 10
+  }
+}
+
+test "from a cold start at full power, the levels close in on what's needed" {
+  model = Model { delay: 0.5, lags: [10.0, 2.0], rest_output: each(3.0, 20.0, 80.0, 97.0) }
+  tuning = experiment(model, Settings { ..at_rest, original_output: 0.0, step: 100.0 }).tuning()
+  expect tuning.holding_output.is_near(model.rest_output, 0.5)
+}
+
+test "the first cycle isn't used for a correction" {
+  settings = Settings { ..at_rest, required_cycles: 1000, time_limit: 2m }
+  tuner = experiment(Model { ..tank, rest_output: 55.0 }, settings)
+  [second, third, ..] = tuner.latest_cycles() else panic("too few cycles")
+  expect second.number == 2 and second.outputs == Range { low: 40.0, high: 60.0 }
+  expect third.outputs.low.is_near(45.0, 0.1) and third.outputs.high.is_near(65.0, 0.1)
 }
