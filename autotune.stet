@@ -8,6 +8,7 @@ pub module
 
 import ./core/cycles { History }
 import ./core/failure
+import ./core/gains
 import ./core/noise { NoiseMeter }
 import ./core/relay { Relay, hysteresis_for }
 import ./core/settings as configuration
@@ -19,6 +20,7 @@ pub type Range = configuration.Range
 pub type Effect = configuration.Effect
 pub type BadSetting = configuration.BadSetting
 pub type Tuning = tuning.Tuning
+pub type Gains = gains.Gains
 pub type Cycle = cycles.Cycle
 pub type Failure = failure.Failure
 pub type Obstacle = cycles.Obstacle
@@ -106,7 +108,7 @@ fn Tuner.advance(edit self, now: Duration, reading: F64) fails Failure {
       cycle = swing.add(@settings, elapsed, reading, @history.completed + 1) else return
       @history.add(cycle, @settings)
       if @history.obstacle(@settings, swing.noise) is none {
-        @stage = :tuned(tuning_from(@history.latest, swing.noise))
+        @stage = :tuned(tuning_from(@history.latest, swing.noise, @settings.effect))
       }
     }
     :tuned(_) | :failed(_) => {}

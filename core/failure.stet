@@ -11,6 +11,8 @@ pub type Failure =
   | too_noisy(F64)
   | canceled
   | timed_out(Obstacle)
+  // The gains are too large or too small for an F64.
+  | out_of_scale
 
 pub Failure is Shown {
   fn text(self) -> Text {
@@ -20,6 +22,7 @@ pub Failure is Shown {
       :clock_went_backward => "the time went backward: use a monotonic clock"
       :too_noisy(noise) =>
         "noise of {noise} leaves no room to swing within safe_readings: filter the reading"
+      :out_of_scale => "the gains are too large or too small to represent: use other units"
       :canceled => "the experiment was canceled"
       :timed_out(obstacle) => "time ran out, and {obstacle.explanation}"
     }

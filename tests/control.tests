@@ -1,0 +1,111 @@
+// Tunes simulated processes, and then controls them with the gains that were offered.
+import autotune { Gains, Settings, Tuning }
+import ./process { Model, Process, at_rest, experiment, tick, tick_seconds }
+
+const models: List<Model> = [
+  Model { delay: 2.0 },
+  Model { delay: 2.0, lags: [0.2] },
+  Model { delay: 2.0, lags: [0.4, 0.4] },
+  Model { delay: 1.0, lags: [1.0] },
+  Model { delay: 1.0, lags: [50.0] },
+  Model { delay: 1.0, lags: [2.0, 2.0] },
+  Model { delay: 0.2, lags: [20.0, 20.0] },
+  Model { lags: [1.0, 1.0, 1.0] },
+  Model { lags: [1.0, 1.0, 1.0, 1.0, 1.0, 1.0, 1.0, 1.0] },
+  Model { delay: 1.0, integrates: true },
+  Model { delay: 1.0, lags: [1.0], integrates: true },
+  Model { delay: 0.2, lags: [10.0], integrates: true },
+]
+
+// The size of the error at each tick, for 40 periods after a sudden load.
+fn errors_after_load(model: Model, tuning: Tuning, gains: Gains) -> List<F64> {
+  var plant = Process.new(Model { ..model, noise: 0.0 }, model.rest_output), errors = List<F64>()
+  var integral = 0.0, filtered = 0.0
+  for _ in 0..tuning.period * 40 / tick {
+    error = -plant.value
+    integral += error * tick_seconds
+    rate = (error - filtered) / (gains.filter_time + tick).float_seconds()
+    filtered += rate * tick_seconds
+    plant.apply(model.rest_output + 1.0 + gains.kp * error + gains.ki * integral + gains.kd * rate)
+    errors.push(error.abs())
+  }
+
+  errors
+}
+
+// Whether the last quarter of the errors are under 1% of the largest.
+fn settles(errors: [F64]) -> Bool {
+  peak = errors.max() else return false
+  errors.last_items(errors.size / 4).all(error => error < 0.01 * peak)
+}
+
+test "both choices hold the target, and the brisk one strays less" {
+  model = each(models)
+  tuning = experiment(model).tuning()
+  cautious = errors_after_load(model, tuning, tuning.cautious)
+  brisk = errors_after_load(model, tuning, tuning.brisk)
+  expect settles(cautious) and settles(brisk)
+  expect brisk.sum() < cautious.sum()
+}
+
+test "cautious gains survive a process that's become half or twice as strong" {
+  model = each(models)
+  tuning = experiment(model).tuning()
+  expect settles(
+    errors_after_load(Model { ..model, gain: each(0.5, 2.0) }, tuning, tuning.cautious)
+  )
+}
+
+test "brisk gains survive a process that's become half as strong again" {
+  model = each(models)
+  tuning = experiment(model).tuning()
+  expect settles(errors_after_load(Model { ..model, gain: 1.5 }, tuning, tuning.brisk))
+}
+
+test "gains that were found through noise hold the target too" {
+  model = each(models)
+  noise = experiment(model).tuning().height * each(0.01, 0.04)
+  tuning = experiment(Model { ..model, noise }).tuning()
+  expect settles(errors_after_load(model, tuning, tuning.cautious))
+  expect settles(errors_after_load(model, tuning, tuning.brisk))
+}
+
+// A time from 0.02 to 23 seconds, on a logarithmic scale.
+type Scale = Int where 0 <= it <= 21
+type Offset = Int where -8 <= it <= 8
+
+fn seconds(scale: Scale) -> F64 { 0.02 * 1.4.powi(scale) }
+
+test "whatever the process, any gains that are offered hold the target" (
+  times: [Scale; 4],
+  integrates: Bool,
+  offset: Offset,
+  noise: Scale?,
+  seed: u16,
+) {
+  model = Model {
+    delay: seconds(times[0]) / 4.0,
+    lags: [seconds(times[1]), seconds(times[2]) / 2.0, seconds(times[3]) / 10.0],
+    integrates,
+    rest_output: 50.0 + F64(offset),
+    noise: noise.map(scale => seconds(scale) / 10.0) else 0.0,
+  }
+
+  tuning = experiment(model, at_rest, seed).tuning() catch _ { return }
+  expect settles(errors_after_load(model, tuning, tuning.cautious))
+  expect settles(errors_after_load(model, tuning, tuning.brisk))
+}
+
+test "a cooler's gains are a heater's, negated" {
+  model = Model { delay: 1.0, lags: [5.0] }
+  heater = experiment(model).tuning().brisk
+  cooler = experiment(Model { ..model, gain: -1.0 }, Settings { ..at_rest, effect: :lowers })
+  expect cooler.tuning().brisk == Gains { ..heater, kp: -heater.kp, ki: -heater.ki, kd: -heater.kd }
+}
+
+test "gains follow the reading's units, until they can't be represented" {
+  model = Model { delay: 1.0, lags: [5.0] }
+  kp = experiment(model).tuning().brisk.kp
+  expect (experiment(Model { ..model, gain: 1e-100 }).tuning().brisk.kp / 1e100).is_near(kp, 1e-9)
+  expect experiment(Model { ..model, gain: 1e-310 }).tuning() fails :out_of_scale
+}
