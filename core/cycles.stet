@@ -12,6 +12,10 @@ const balanced_duty = Range { low: 0.45, high: 0.55 }
 // itself, but the sine wave that fits it is much lower.
 const min_height_per_noise = 4.0
 
+// A swing has to be this many of its sensor's steps high. Any smaller one looks like a square wave
+// of a step or two, whatever its real height and shape.
+const min_height_per_change = 3.0
+
 // One swing there and back, from a flip of the output to the next flip in the same direction.
 pub data Cycle {
   // The experiment's first cycle is number 1.
@@ -27,6 +31,8 @@ pub data Cycle {
   // The same at three times the frequency, which is larger the sharper the swing's corners are.
   third_harmonic: F64,
   readings: Int,
+  // The least that the reading changed by. For a sensor that reads in steps, that's one step.
+  finest_change: F64,
 }
 
 // The share of the cycle for which the output was high.
@@ -35,6 +41,8 @@ pub fn Cycle.duty(self) -> F64 { @high_time.float_seconds() / @period.float_seco
 pub fn Cycle.mean_output(self) -> F64 { @outputs.high * @duty() + @outputs.low * (1.0 - @duty()) }
 
 pub fn Cycle.is_measurable(self) -> Bool { @readings >= min_readings }
+
+fn Cycle.is_resolved(self) -> Bool { @height >= min_height_per_change * @finest_change }
 
 pub fn Cycle.is_balanced(self) -> Bool { balanced_duty.has(@duty()) }
 
@@ -45,6 +53,7 @@ pub table Obstacle | explanation: Str {
   too_few_cycles   | "there were too few cycles: allow more time"
   too_fast         | "the cycles were too short to measure: read more often, or raise min_hysteresis"
   lost_in_noise    | "the swing was too small to tell from noise: use a larger step"
+  too_coarse       | "the swing covered too few of the sensor's steps: set min_hysteresis to two of them"
   lopsided         | "the swing was still lopsided: allow more time, or choose a target further from what the output can just reach"
   period_unsettled | "the period hadn't settled: remove disturbances, or allow a larger step or tolerance"
   height_unsettled | "the height hadn't settled: remove disturbances, or allow a larger step or tolerance"
@@ -69,6 +78,7 @@ pub fn History.obstacle(self, settings: Settings, noise: F64) -> Obstacle? {
   if @latest.size < settings.required_cycles { return :too_few_cycles }
   if not @latest.all(cycle => cycle.is_measurable()) { return :too_fast }
   if not @latest.all(cycle => cycle.height > min_height_per_noise * noise) { return :lost_in_noise }
+  if not @latest.all(cycle => cycle.is_resolved()) { return :too_coarse }
   if not @latest.all(cycle => cycle.is_balanced()) { return :lopsided }
   if not agree(@latest.map(cycle => cycle.period.float_seconds()), settings.tolerance) {
     return :period_unsettled

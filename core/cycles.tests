@@ -33,6 +33,7 @@ test "a drift doesn't agree, even if each cycle is close to the one before" {
 
 test "cycles that agree are still refused if they can't be trusted" {
   expect obstacle_after([Cycle { ..steady, readings: 9 }; 4]) == :too_fast
+  expect obstacle_after([Cycle { ..steady, finest_change: 0.7 }; 4]) == :too_coarse
   expect obstacle_after([Cycle { ..steady, height: each(0.0, 0.39, F64.nan()) }; 4])
     == :lost_in_noise
   expect obstacle_after([Cycle { ..steady, high_time: each(44s, 56s) }; 4]) == :lopsided

@@ -20,4 +20,5 @@ pub const steady = Cycle {
   height: 2.0,
   third_harmonic: 0.1,
   readings: 100,
+  finest_change: 0.01,
 }

@@ -34,7 +34,7 @@ pub data Settings {
   // How far those cycles' periods, and their heights, may differ. 0.05 is 5% of the smallest.
   tolerance: F64 = 0.05,
   // The reading has to pass the target by at least this much to flip the output, however little
-  // noise there is. A sensor that reads in coarse steps needs about one of its steps here.
+  // noise there is. A sensor that reads in coarse steps needs about two of its steps here.
   min_hysteresis: F64 = 0.0,
 }
 

@@ -53,6 +53,7 @@ pub fn Swing.add(
     height: open.wave.height(1),
     third_harmonic: open.wave.height(3),
     readings: open.wave.readings,
+    finest_change: open.wave.finest_change,
   }
 
   if calls_for_correction(cycle) { @relay.recenter(settings, cycle.duty()) }

@@ -11,7 +11,13 @@ const resolution = 128
 // Times are counted from the start of the cycle. The area is the value's integral over seconds.
 type Segment { start: Duration, end: Duration, area: F64 }
 
-pub type Wave { segments: List<Segment> = [], pub readonly readings: Int = 0 }
+pub type Wave {
+  segments: List<Segment> = [],
+  last_value: F64? = none,
+  pub readonly readings: Int = 0,
+  // The least that one value has differed from the one before, leaving out repeats.
+  pub readonly finest_change: F64 = F64.infinity(),
+}
 
 pub fn Wave.new() -> Wave { Wave {} }
 
@@ -23,6 +29,9 @@ pub fn Wave.add(edit self, time: Duration, value: F64) {
   start = @length()
   area = value * (time - start).float_seconds()
   @readings += 1
+  if replace(edit @last_value, value) is some(previous) and value != previous {
+    @finest_change = min(@finest_change, (value - previous).abs())
+  }
 
   if edit @segments.last() is some(last) and time - last.start <= time / resolution {
     last.end = time

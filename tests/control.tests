@@ -3,7 +3,7 @@ import autotune { Gains, Settings, Tuning }
 import ./process { Model, Process, at_rest, experiment, tick, tick_seconds }
 
 const models: List<Model> = [
-  Model { delay: 2.0 },
+  Model { delay: 2.0, noise: 0.001 },
   Model { delay: 2.0, lags: [0.2] },
   Model { delay: 2.0, lags: [0.4, 0.4] },
   Model { delay: 1.0, lags: [1.0] },
@@ -70,6 +70,12 @@ test "gains that were found through noise hold the target too" {
   expect settles(errors_after_load(model, tuning, tuning.brisk))
 }
 
+test "both choices hold a process that overshoots by itself" {
+  model = Model { delay: each(0.2, 2.0), damping: 0.5, integrates: each(false, true) }
+  tuning = experiment(model).tuning()
+  expect settles(errors_after_load(model, tuning, each(tuning.cautious, tuning.brisk)))
+}
+
 // A time from 0.02 to 23 seconds, on a logarithmic scale.
 type Scale = Int where 0 <= it <= 21
 type Offset = Int where -8 <= it <= 8
@@ -108,4 +114,16 @@ test "gains follow the reading's units, until they can't be represented" {
   kp = experiment(model).tuning().brisk.kp
   expect (experiment(Model { ..model, gain: 1e-100 }).tuning().brisk.kp / 1e100).is_near(kp, 1e-9)
   expect experiment(Model { ..model, gain: 1e-310 }).tuning() fails :out_of_scale
+}
+
+test "a coarse sensor gets advice and not false gains, and the advice works" {
+  model = Model { delay: 0.04, lags: [0.4, 12.0], sensor_step: 0.44, noise: 0.012 }
+  expect experiment(model).tuning() fails :timed_out(:too_coarse)
+
+  tuning = experiment(model, Settings { ..at_rest, min_hysteresis: 0.88 }).tuning()
+  expect settles(errors_after_load(model, tuning, each(tuning.cautious, tuning.brisk)))
+}
+
+test "a flawless square wave is refused, since a sensor with two values gives the same readings" {
+  expect experiment(Model { delay: 2.0 }).tuning() fails :timed_out(:too_coarse)
 }

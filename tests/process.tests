@@ -12,6 +12,10 @@ pub data Model {
   integrates: Bool = false,
   rest_output: F64 = 50.0,
   noise: F64 = 0.0,
+  // The sensor rounds to a multiple of this.
+  sensor_step: F64? = none,
+  // The damping ratio of a mass on a spring after the lags, which rings at one radian a second.
+  damping: F64? = none,
 }
 
 pub const tick = 20ms
@@ -30,6 +34,8 @@ pub type Process {
   model: Model,
   in_transit: Deque<F64>,
   stages: List<F64>,
+  position: F64,
+  speed: F64 = 0.0,
   rng: random.Rng,
   // What a perfect sensor would read.
   pub readonly value: F64,
@@ -41,10 +47,20 @@ pub fn Process.new(model: Model, output: F64, seed: u16 = 1) -> Process {
   var in_transit = Deque<F64>()
   while F64(in_transit.size) * tick_seconds < model.delay { in_transit.push_back(drive) }
   value = if model.integrates { 0.0 } else { drive }
-  Process { model, in_transit, stages: model.lags.map(_ => drive), rng: random.new(seed), value }
+  Process {
+    model,
+    in_transit,
+    stages: model.lags.map(_ => drive),
+    position: drive,
+    rng: random.new(seed),
+    value,
+  }
 }
 
-pub fn Process.reading(edit self) -> F64 { @value + @model.noise * @rng.normal() }
+pub fn Process.reading(edit self) -> F64 {
+  noisy = @value + @model.noise * @rng.normal()
+  if @model.sensor_step is some(step) { (noisy / step).round() * step } else { noisy }
+}
 
 // Runs for one tick.
 pub fn Process.apply(edit self, output: F64) {
@@ -53,6 +69,12 @@ pub fn Process.apply(edit self, output: F64) {
   for index, lag in @model.lags {
     @stages[index] += (signal - @stages[index]) * tick_seconds / (lag + tick_seconds)
     signal = @stages[index]
+  }
+
+  if @model.damping is some(damping) {
+    @speed += (signal - @position - 2.0 * damping * @speed) * tick_seconds
+    @position += @speed * tick_seconds
+    signal = @position
   }
 
   @value = if @model.integrates { @value + signal * tick_seconds } else { signal }
