@@ -23,7 +23,7 @@ pub type Tuning = tuning.Tuning
 pub type Gains = gains.Gains
 pub type Cycle = cycles.Cycle
 pub type Failure = failure.Failure
-pub type Obstacle = cycles.Obstacle
+pub type Obstacle = failure.Obstacle
 
 type Stage = measuring_noise(NoiseMeter) | swinging(Swing) | tuned(Tuning) | failed(Failure)
 

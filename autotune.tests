@@ -93,3 +93,37 @@ test "the output never moves if the noise leaves no room to swing" {
   expect tuner.output() == 40.0
   expect tuner.tuning() fails :too_noisy(_)
 }
+
+// Swings the reading as told, whatever the output does. Each swing is a triangle above the target
+// and one below, given as their lengths in seconds and then their peak.
+fn after_swings(swings: [(Int, Int, F64)]) -> Tuner {
+  var tuner = after_noise(oven, 0.0), now = 10s
+  while tuner.is_running() {
+    for (above, below, peak) in swings {
+      for (length, sign) in [(above, 1.0), (below, -1.0)] {
+        for second in 0..length {
+          now += 1s
+          share = 1.0 - (F64(2 * second + 1) / F64(length) - 1.0).abs()
+          _ = tuner.update(now, oven.target + sign * peak * share)
+        }
+      }
+    }
+  }
+
+  tuner
+}
+
+test "swings that never settle are explained by what's wrong with them" {
+  expect after_swings([(20, 20, 1.0)]).tuning().period == 40s
+  expect after_swings([(20, 30, 1.0)]).tuning() fails :timed_out(:lopsided)
+  expect after_swings([(20, 20, 1.0), (22, 22, 1.0)]).tuning() fails :timed_out(:period_unsettled)
+  expect after_swings([(20, 20, 1.0), (20, 20, 1.1)]).tuning() fails :timed_out(:height_unsettled)
+}
+
+test "a failure says what happened and what to try" {
+  expect "{Failure.timed_out(:too_few_cycles)}"
+    == "time ran out, and there were too few cycles: allow more time"
+  expect "{Failure.unsafe_reading(81.5)}".starts_with(
+    "the reading 81.5 was outside safe_readings: "
+  )
+}

@@ -1,5 +1,6 @@
 // Completed cycles, and the rule for when they're good enough to take gains from.
 
+import ./failure { Obstacle }
 import ./settings { Range, Settings }
 
 // With fewer readings, a cycle shows how often the sensor is read, and not how the process behaves.
@@ -45,19 +46,6 @@ pub fn Cycle.is_measurable(self) -> Bool { @readings >= min_readings }
 fn Cycle.is_resolved(self) -> Bool { @height >= min_height_per_change * @finest_change }
 
 pub fn Cycle.is_balanced(self) -> Bool { balanced_duty.has(@duty()) }
-
-// What keeps an experiment from offering gains.
-pub table Obstacle | explanation: Str {
-  too_few_readings | "there were too few readings to measure the noise: read more often"
-  no_crossing      | "the reading wasn't crossing the target: check effect, or allow a larger step or more time"
-  too_few_cycles   | "there were too few cycles: allow more time"
-  too_fast         | "the cycles were too short to measure: read more often, or raise min_hysteresis"
-  lost_in_noise    | "the swing was too small to tell from noise: use a larger step"
-  too_coarse       | "the swing covered too few of the sensor's steps: set min_hysteresis to two of them"
-  lopsided         | "the swing was still lopsided: allow more time, or choose a target further from what the output can just reach"
-  period_unsettled | "the period hadn't settled: remove disturbances, or allow a larger step or tolerance"
-  height_unsettled | "the height hadn't settled: remove disturbances, or allow a larger step or tolerance"
-}
 
 // The cycles that gains would come from, which are the latest `required_cycles` after the first.
 pub type History { pub readonly completed: Int = 0, pub readonly latest: List<Cycle> = [] }

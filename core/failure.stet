@@ -1,7 +1,5 @@
 // Why an experiment has no gains to offer, and what to try next.
 
-import ./cycles { Obstacle }
-
 pub type Failure =
   // The experiment hasn't ended yet.
   | still_running
@@ -24,7 +22,32 @@ pub Failure is Shown {
         "noise of {noise} leaves no room to swing within safe_readings: filter the reading"
       :out_of_scale => "the gains are too large or too small to represent: use other units"
       :canceled => "the experiment was canceled"
-      :timed_out(obstacle) => "time ran out, and {obstacle.explanation}"
+      :timed_out(obstacle) => "time ran out, and {obstacle.symptom}: {advice_for(obstacle)}"
     }
   }
+}
+
+// What an experiment was still waiting for when its time ran out.
+pub table Obstacle | symptom: Str {
+  too_few_readings | "there were too few readings to measure the noise"
+  no_crossing      | "the reading wasn't crossing the target"
+  too_few_cycles   | "there were too few cycles"
+  too_fast         | "the cycles were too short to measure"
+  lost_in_noise    | "the swing was too small to tell from noise"
+  too_coarse       | "the swing covered too few of the sensor's steps"
+  lopsided         | "the swing was still lopsided"
+  period_unsettled | "the period hadn't settled"
+  height_unsettled | "the height hadn't settled"
+}
+
+table advice_for(obstacle: Obstacle) -> Str {
+  :too_few_readings => "read more often"
+  :no_crossing      => "check effect, or allow a larger step or more time"
+  :too_few_cycles   => "allow more time"
+  :too_fast         => "read more often, or raise min_hysteresis"
+  :lost_in_noise    => "use a larger step, or raise min_hysteresis"
+  :too_coarse       => "set min_hysteresis to two of them"
+  :lopsided         => "allow more time, or choose a target that's easier to hold"
+  :period_unsettled => "remove disturbances, read more often, or raise step or tolerance"
+  :height_unsettled => "remove disturbances, allow more time, or raise step or tolerance"
 }
