@@ -37,8 +37,18 @@ pub type Tuner {
   times: Times? = none,
   history: History = History.new(),
 }
+  claim @settings.mistake() is none
+  claim if @stage is :swinging(swing) { @settings.permits(swing.relay.levels) }
+  claim if @is_running() and @times is some(times) {
+    times.latest - times.first < @settings.time_limit
+  }
 
 pub fn Tuner.new(settings: Settings) -> Tuner fails BadSetting {
+  claim succeeds == (settings.mistake() is none)
+  claim if succeeds {
+    result.is_running() and identical(result.settings, settings) and result.started() is none
+  }
+
   if settings.mistake() is some(mistake) { fail mistake }
   Tuner { settings, stage: :measuring_noise(NoiseMeter.new()) }
 }
@@ -47,6 +57,18 @@ pub fn Tuner.new(settings: Settings) -> Tuner fails BadSetting {
 // reading, counted from any fixed moment. The call that ends the experiment returns the original
 // output, and so does every call after it.
 pub fn Tuner.update(edit self, now: Duration, reading: F64) -> F64 {
+  claim result == @output() and identical(@settings, old @settings)
+  claim if not (old self).is_running() { identical(self, old self) }
+
+  spec limits = old @settings.safe_readings
+  spec is_safe = limits.low <= reading <= limits.high
+  claim if (old self).is_running() and not is_safe { @stage is :failed(:unsafe_reading(_)) }
+
+  spec start = (old self).started() else now
+  claim if @is_running() {
+    is_safe and @started() == start and now - start < @settings.time_limit
+  }
+
   if @is_running() {
     @advance(now, reading) catch reason { @stage = :failed(reason) }
   }
@@ -56,6 +78,10 @@ pub fn Tuner.update(edit self, now: Duration, reading: F64) -> F64 {
 
 // Ends the experiment if it's still running, and returns the original output.
 pub fn Tuner.cancel(edit self) -> F64 {
+  claim not @is_running() and result == @settings.original_output
+  claim identical(@settings, old @settings)
+  claim if not (old self).is_running() { identical(self, old self) }
+
   if @is_running() { @stage = :failed(:canceled) }
   @output()
 }
@@ -64,6 +90,9 @@ pub fn Tuner.is_running(self) -> Bool { @stage is :measuring_noise(_) | :swingin
 
 // The output that should be applied now.
 pub fn Tuner.output(self) -> F64 {
+  claim @settings.permitted_outputs.low <= result <= @settings.permitted_outputs.high
+  claim if not @is_running() { result == @settings.original_output }
+
   if @stage is :swinging(swing) { swing.relay.output(@settings) } else { @settings.original_output }
 }
 
@@ -91,9 +120,9 @@ fn Tuner.advance(edit self, now: Duration, reading: F64) fails Failure {
   }
 
   first = @times?.first else now
-  @times = Times { first, latest: now }
   elapsed = now - first
   if elapsed >= @settings.time_limit { fail :timed_out(@obstacle(elapsed)) }
+  @times = Times { first, latest: now }
 
   match edit @stage {
     :measuring_noise(meter) => {
@@ -121,3 +150,6 @@ fn Tuner.obstacle(self, elapsed: Duration) -> Obstacle {
   if swing.is_stalled(elapsed) { return :no_crossing }
   @history.obstacle(@settings, swing.noise) else panic("cycles that agree end the experiment")
 }
+
+// The time of the first reading, for claims.
+spec fn Tuner.started(self) -> Duration? { @times?.first }

@@ -46,15 +46,31 @@ pub fn Relay.follow(edit self, target: F64, reading: F64) -> Bool {
 
 // Centers the levels on the mean output of a cycle that was high for the share `duty` of its time.
 pub fn Relay.recenter(edit self, settings: Settings, duty: F64) {
+  require 0.0 <= duty <= 1.0
+
+  claim if settings.mistake() is none and settings.permits(old @levels) {
+    settings.permits(@levels)
+  }
+
   // The center moves at most halfway to either level. That keeps the old center between the new
   // levels, so one disturbed cycle is unlikely to leave them both on the same side of the target.
   share = duty.clamp(0.25, 0.75)
-  center = @levels.high * share + @levels.low * (1.0 - share)
+  permitted = settings.permitted_outputs
+
+  // Rounding could take the mean of two levels just past them, and at the largest F64, to infinity.
+  center = weighted_mean(@levels, share).clamp(permitted.low, permitted.high)
 
   // Near an end of the range both sides shrink, since cutting one short would move the center.
-  permitted = settings.permitted_outputs
   step = min(settings.step, min(center - permitted.low, permitted.high - center))
   @levels = levels_around(center, step, permitted)
+}
+
+fn weighted_mean(levels: Range, share: F64) -> F64 {
+  claim if levels.low.is_finite() and levels.high.is_finite() and 0.0 <= share <= 1.0 {
+    not result.is_nan()
+  }
+
+  levels.high * share + levels.low * (1.0 - share)
 }
 
 fn levels_around(center: F64, step: F64, permitted: Range) -> Range {

@@ -75,3 +75,8 @@ pub fn Settings.mistake(self) -> BadSetting? {
 pub fn Settings.has_room_for(self, distance: F64) -> Bool {
   @safe_readings.low < @target - distance and @target + distance < @safe_readings.high
 }
+
+// Whether both of a relay's levels are permitted outputs.
+pub spec fn Settings.permits(self, levels: Range) -> Bool {
+  @permitted_outputs.has(levels.low) and @permitted_outputs.has(levels.high)
+}
