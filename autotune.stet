@@ -42,6 +42,11 @@ pub type Tuner {
   claim if @is_running() and @times is some(times) {
     times.latest - times.first < @settings.time_limit
   }
+  claim @history.latest.size <= @settings.required_cycles
+  // An experiment goes on only while its cycles don't support gains.
+  claim if @stage is :swinging(swing) { @history.obstacle(@settings, swing.noise) is not none }
+  claim if @stage is :measuring_noise(_) { @history.latest.is_empty() }
+  claim if @stage is :tuned(found) { are_good_evidence(found.cycles, @settings) }
 
 pub fn Tuner.new(settings: Settings) -> Tuner fails BadSetting {
   claim succeeds == (settings.mistake() is none)
@@ -70,7 +75,10 @@ pub fn Tuner.update(edit self, now: Duration, reading: F64) -> F64 {
   }
 
   if @is_running() {
-    @advance(now, reading) catch reason { @stage = :failed(reason) }
+    match @reason_to_stop(now, reading) {
+      some(reason) => @stage = :failed(reason)
+      none => @measure(now, reading)
+    }
   }
 
   @output()
@@ -98,6 +106,10 @@ pub fn Tuner.output(self) -> F64 {
 
 // Returns what the experiment found, or fails with the reason that there are no gains.
 pub fn Tuner.tuning(self) -> Tuning fails Failure {
+  claim if succeeds {
+    not @is_running() and are_good_evidence(result.cycles, @settings)
+  }
+
   match @stage {
     :measuring_noise(_) | :swinging(_) => fail :still_running
     :tuned(found) => found
@@ -109,39 +121,52 @@ pub fn Tuner.tuning(self) -> Tuning fails Failure {
 // experiment's progress, or what it was seeing when it failed.
 pub fn Tuner.latest_cycles(self) -> [Cycle] { @history.latest }
 
-fn Tuner.advance(edit self, now: Duration, reading: F64) fails Failure {
-  if not @settings.safe_readings.has(reading) { fail :unsafe_reading(reading) }
+// Why the experiment can't go on after this reading, if it can't.
+fn Tuner.reason_to_stop(self, now: Duration, reading: F64) -> Failure? {
+  if not @settings.safe_readings.has(reading) { return :unsafe_reading(reading) }
 
-  if @times is some(times) {
-    if now < times.latest { fail :clock_went_backward }
+  times = try @times
+  if now < times.latest { return :clock_went_backward }
+  elapsed = now - times.first
+  if elapsed >= @settings.time_limit { :timed_out(@obstacle(elapsed)) } else { none }
+}
 
-    // A coarse clock gives several readings the same time. Only the first is measured.
-    if now == times.latest { return }
-  }
+fn Tuner.measure(edit self, now: Duration, reading: F64) {
+  proved require now - (@started() else now) < @settings.time_limit
 
+  // A coarse clock gives several readings the same time. Only the first is measured.
+  if @times?.latest == now { return }
   first = @times?.first else now
-  elapsed = now - first
-  if elapsed >= @settings.time_limit { fail :timed_out(@obstacle(elapsed)) }
   @times = Times { first, latest: now }
+  elapsed = now - first
 
   match edit @stage {
     :measuring_noise(meter) => {
       meter.add(elapsed, reading)
       if elapsed >= @settings.noise_time and meter.noise() is some(noise) {
-        hysteresis = hysteresis_for(@settings, noise)
-        if not @settings.has_room_for(hysteresis) { fail :too_noisy(noise) }
-        @stage = :swinging(Swing.new(Relay.new(@settings, hysteresis, reading), noise, elapsed))
+        @stage = stage_after_noise(@settings, noise, elapsed, reading)
       }
     }
     :swinging(swing) => {
       cycle = swing.add(@settings, elapsed, reading, @history.completed + 1) else return
       @history.add(cycle, @settings)
       if @history.obstacle(@settings, swing.noise) is none {
-        @stage = :tuned(tuning_from(@history.latest, swing.noise, @settings.effect))
+        @stage = stage_after_swing(@settings, swing.noise, @history.latest)
       }
     }
     :tuned(_) | :failed(_) => {}
   }
+}
+
+fn stage_after_noise(settings: Settings, noise: F64, elapsed: Duration, reading: F64) -> Stage {
+  hysteresis = hysteresis_for(settings, noise)
+  if not settings.has_room_for(hysteresis) { return :failed(:too_noisy(noise)) }
+  :swinging(Swing.new(Relay.new(settings, hysteresis, reading), noise, elapsed))
+}
+
+fn stage_after_swing(settings: Settings, noise: F64, agreeing: [Cycle]) -> Stage {
+  found = tuning_from(agreeing, noise, settings.effect) catch reason { return :failed(reason) }
+  :tuned(found)
 }
 
 // What an experiment that's still running is waiting for.
@@ -153,3 +178,18 @@ fn Tuner.obstacle(self, elapsed: Duration) -> Obstacle {
 
 // The time of the first reading, for claims.
 spec fn Tuner.started(self) -> Duration? { @times?.first }
+
+// There are as many cycles as required, they're consecutive, none is the first or is lopsided, and
+// each agrees with every other.
+pub spec fn are_good_evidence(evidence: [Cycle], settings: Settings) -> Bool {
+  limit = 1.0 + settings.tolerance
+  evidence.size == settings.required_cycles
+    and (every i in 1..evidence.size { evidence[i].number == evidence[i - 1].number + 1 })
+    and (every cycle in evidence { cycle.number > 1 and 0.45 <= cycle.duty() <= 0.55 })
+    and every a in evidence {
+      every b in evidence {
+        a.height <= b.height * limit
+          and a.period.float_seconds() <= b.period.float_seconds() * limit
+      }
+    }
+}

@@ -49,6 +49,8 @@ pub fn Cycle.is_balanced(self) -> Bool { balanced_duty.has(@duty()) }
 
 // The cycles that gains would come from, which are the latest `required_cycles` after the first.
 pub type History { pub readonly completed: Int = 0, pub readonly latest: List<Cycle> = [] }
+  claim @completed >= 0 and (@latest.is_empty() or @latest.size < @completed)
+  claim every i, cycle in @latest { cycle.number == @completed - @latest.size + 1 + i }
 
 pub fn History.new() -> History { History {} }
 
@@ -79,6 +81,10 @@ pub fn History.obstacle(self, settings: Settings, noise: F64) -> Obstacle? {
 // Every value is compared with the largest, and not with its neighbor, which would let a slow
 // drift through.
 fn agree(values: [F64], tolerance: F64) -> Bool {
+  claim result == every a in values {
+    every b in values { a <= b * (1.0 + tolerance) }
+  }
+
   largest = values.max() else return true
   values.all(value => largest <= value * (1.0 + tolerance))
 }
