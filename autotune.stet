@@ -6,6 +6,9 @@
 
 pub module
 
+// A panic in mid-swing would leave the caller's output where it was.
+must only panic explicitly
+
 import ./core/cycles { History }
 import ./core/failure
 import ./core/gains
@@ -165,6 +168,8 @@ fn stage_after_noise(settings: Settings, noise: F64, elapsed: Duration, reading:
 }
 
 fn stage_after_swing(settings: Settings, noise: F64, agreeing: [Cycle]) -> Stage {
+  require not agreeing.is_empty()
+
   found = tuning_from(agreeing, noise, settings.effect) catch reason { return :failed(reason) }
   :tuned(found)
 }

@@ -96,8 +96,8 @@ test "the output never moves if the noise leaves no room to swing" {
 
 // Swings the reading as told, whatever the output does. Each swing is a triangle above the target
 // and one below, given as their lengths in seconds and then their peak.
-fn after_swings(swings: [(Int, Int, F64)]) -> Tuner {
-  var tuner = after_noise(oven, 0.0), now = 10s
+fn after_swings(swings: [(Int, Int, F64)], settings: Settings = oven) -> Tuner {
+  var tuner = after_noise(settings, 0.0), now = 10s
   while tuner.is_running() {
     for (above, below, peak) in swings {
       for (length, sign) in [(above, 1.0), (below, -1.0)] {
@@ -126,4 +126,36 @@ test "a failure says what happened and what to try" {
   expect "{Failure.unsafe_reading(81.5)}".starts_with(
     "the reading 81.5 was outside safe_readings: "
   )
+}
+
+const widest = Range { low: -F64.max_value(), high: F64.max_value() }
+
+test "no readings, however wild, get a forbidden output or keep the original one back" (
+  readings: List<(u16, F64)>,
+  is_huge: Bool,
+) {
+  var settings = Settings { ..oven, safe_readings: widest }
+  if is_huge {
+    settings = Settings { ..settings, permitted_outputs: widest, step: widest.high }
+  }
+
+  var tuner = after_noise(settings, 0.0), now = 10s
+  for _ in 0..10 {
+    for (gap, reading) in readings {
+      now += Int(gap) * 1ms
+      output = tuner.update(now, reading)
+      expect settings.permitted_outputs.low <= output <= settings.permitted_outputs.high
+    }
+  }
+
+  expect tuner.update(now + 1h, 60.0) == 40.0 and not tuner.is_running()
+}
+
+test "even a tiny or a vast swing gets finite gains that push the right way" {
+  settings = Settings { ..oven, safe_readings: widest }
+  found = after_swings([(20, 20, each(1e-12, 1.0, 1e300))], settings).tuning()
+  for offered in [found.cautious, found.brisk] {
+    expect offered.kp > 0.0 and offered.ki > 0.0 and offered.kd >= 0.0
+    expect [offered.kp, offered.ki, offered.kd].all(gain => gain.is_finite())
+  }
 }

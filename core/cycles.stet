@@ -45,10 +45,15 @@ pub fn Cycle.is_measurable(self) -> Bool { @readings >= min_readings }
 
 fn Cycle.is_resolved(self) -> Bool { @height >= min_height_per_change * @finest_change }
 
-pub fn Cycle.is_balanced(self) -> Bool { balanced_duty.has(@duty()) }
+fn Cycle.is_balanced(self) -> Bool { balanced_duty.has(@duty()) }
+
+// Unlike `not is_balanced()`, this is false for a NaN, so no correction is ever made from one.
+pub fn Cycle.is_lopsided(self) -> Bool {
+  @duty() < balanced_duty.low or @duty() > balanced_duty.high
+}
 
 // The cycles that gains would come from, which are the latest `required_cycles` after the first.
-pub type History { pub readonly completed: Int = 0, pub readonly latest: List<Cycle> = [] }
+pub type History { pub readonly completed: Size = 0, pub readonly latest: List<Cycle> = [] }
   claim @completed >= 0 and (@latest.is_empty() or @latest.size < @completed)
   claim every i, cycle in @latest { cycle.number == @completed - @latest.size + 1 + i }
 
@@ -57,7 +62,7 @@ pub fn History.new() -> History { History {} }
 pub fn History.add(edit self, cycle: Cycle, settings: Settings) {
   require cycle.number == @completed + 1
 
-  @completed = cycle.number
+  @completed += 1
   if cycle.number == 1 { return }
   @latest.push(cycle)
   if @latest.size > settings.required_cycles { _ = @latest.remove(0) }

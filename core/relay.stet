@@ -46,7 +46,7 @@ pub fn Relay.follow(edit self, target: F64, reading: F64) -> Bool {
 
 // Centers the levels on the mean output of a cycle that was high for the share `duty` of its time.
 pub fn Relay.recenter(edit self, settings: Settings, duty: F64) {
-  require 0.0 <= duty <= 1.0
+  require not duty.is_nan()
 
   claim if settings.mistake() is none and settings.permits(old @levels) {
     settings.permits(@levels)

@@ -63,7 +63,7 @@ pub fn Swing.add(
 
 // The first cycle is lopsided by how it began, and a very short one may be just a spike of noise.
 fn calls_for_correction(cycle: Cycle) -> Bool {
-  cycle.number > 1 and cycle.is_measurable() and not cycle.is_balanced()
+  cycle.number > 1 and cycle.is_measurable() and cycle.is_lopsided()
 }
 
 // Whether the output has been still for the last quarter of the swing's time. Any experiment that
