@@ -77,6 +77,13 @@ pub fn Tuner.update(edit self, now: Duration, reading: F64) -> F64 {
     is_safe and @started() == start and now - start < @settings.time_limit
   }
 
+  // A safe reading that comes in time ends the experiment only by what it measures.
+  spec is_in_time =
+    now >= ((old @times)?.latest else now) and now - start < old @settings.time_limit
+  claim if (old self).is_running() and is_safe and is_in_time {
+    @is_running() or @stage is :tuned(_) | :failed(:too_noisy(_)) | :failed(:out_of_scale)
+  }
+
   if @is_running() {
     match @reason_to_stop(now, reading) {
       some(reason) => @stage = :failed(reason)
