@@ -1,6 +1,6 @@
 # Notes
 ## Open questions
-- **Does "any process" include one that runs away by itself,** such as an inverted pendulum? We assume not, since the output has to be held still while the noise is measured. A process that only drifts, such as a tank's level, is included.
+- **Does "any process" include one that runs away by itself, or rings for a long time?** Examples are an inverted pendulum, and a spring with a damping ratio under about 0.25. We assume not. Rules 1 to 5 hold for them, but the gains can be unstable, and their swings can look like an ordinary process's. A trial of the gains would tell, but SPEC.md's experiment is only on and off. A process that just drifts, such as a tank's level, is included.
 - **Which kind of controller are the gains for?** We assume PID, with time in seconds.
 
 ## Rules that must always hold
@@ -10,3 +10,16 @@
 4. I'm offered gains only after as many consecutive cycles as I required have agreed, and I'm shown those cycles.
 5. The first cycle is never used.
 6. Either choice of gains brings my process to its target and holds it there.
+
+## Other rules
+- The experiment starts with its first reading. A time that goes backward ends it. A reading at a repeated time is only checked for safety.
+- A reading exactly at a safety limit is safe. The limits apply from the first reading, so they have to allow for a cold start.
+- Noise is the standard deviation around a straight-line drift. It's measured for `noise_time`, and for at least 20 readings.
+- To flip the output, the reading has to pass the target by four times the noise, or by `min_hysteresis` if that's more. If that would reach a safety limit, the experiment ends before the output moves.
+- The two outputs start one `step` to each side of the original, cut short at the permitted range.
+- The first cycle starts at the first flip. It isn't used for corrections either.
+- A cycle is lopsided if the output is high for under 45% or over 55% of it. The outputs are then centered on its mean output, moving at most a quarter of the gap between them, and they close in if the permitted range is in the way. So they may end up more than `step` from the original.
+- A cycle's height is that of the sine wave that best fits it, from peak to peak.
+- Cycles agree if the largest period and height are within `tolerance` of the smallest.
+- A cycle counts only if it has at least 10 readings, is more than four times the noise high, and is at least three of the sensor's steps high. So a simulated pure dead time with no noise is refused as too coarse.
+- A process that can't be tuned keeps swinging until the time limit. The reason is "no crossing" if the output was still for the last quarter of the swing's time, and otherwise it's what was wrong with the latest cycles.
