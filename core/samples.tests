@@ -9,6 +9,7 @@ pub const oven = Settings {
   permitted_outputs: Range { low: 0.0, high: 100.0 },
   step: 10.0,
   time_limit: 1h,
+  tolerance: 0.05,
 }
 
 pub const steady = Cycle {

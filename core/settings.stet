@@ -31,8 +31,10 @@ pub data Settings {
   effect: Effect = :raises,
   // How many consecutive cycles have to agree.
   required_cycles: Int = 3,
-  // How far those cycles' periods, and their heights, may differ. 0.05 is 5% of the smallest.
-  tolerance: F64 = 0.05,
+  // How far those cycles' periods, and their heights, may differ. 0.1 is 10% of the smallest.
+  // The output can only flip at a reading, which alone makes settled heights differ by several
+  // percent.
+  tolerance: F64 = 0.1,
   // The reading has to pass the target by at least this much to flip the output, however little
   // noise there is. A sensor that reads in coarse steps needs about two of its steps here.
   min_hysteresis: F64 = 0.0,

@@ -1,5 +1,5 @@
 // Whole experiments on simulated processes.
-import autotune { Effect, Range, Settings }
+import autotune { Effect, Range, Settings, Tuner }
 import math { pi }
 import ./process { Model, at_rest, experiment }
 
@@ -91,4 +91,18 @@ test "the first cycle isn't used for a correction" {
   [second, third, ..] = tuner.latest_cycles() else panic("too few cycles")
   expect second.number == 2 and second.outputs == Range { low: 40.0, high: 60.0 }
   expect third.outputs.low.is_near(45.0, 0.1) and third.outputs.high.is_near(65.0, 0.1)
+}
+
+// This is the README's heater. Its cycles last 77, 78 and 79 readings in turn, for ever.
+test "the default tolerance allows for flips that fall between readings" {
+  var tuner = Tuner.new(Settings { ..at_rest, target: 60.0, original_output: 40.0, step: 20.0 })
+  var now = 0s, element = 60.0, water = 60.0, reading = 60.0
+  while tuner.is_running() {
+    element += (20.0 + tuner.update(now, reading) - element) / 20.0
+    water += (element - water) / 200.0
+    reading += (water - reading) / 10.0
+    now += 1s
+  }
+
+  expect 77s <= tuner.tuning().period <= 80s
 }
