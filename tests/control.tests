@@ -1,5 +1,6 @@
 // Tunes simulated processes, and then controls them with the gains that were offered.
 import autotune { Gains, Settings, Tuning }
+import ./margins { peak_sensitivity }
 import ./process { Model, Process, at_rest, experiment, tick, tick_seconds }
 
 const models: List<Model> = [
@@ -46,6 +47,55 @@ test "both choices hold the target, and the brisk one strays less" {
   brisk = errors_after_load(model, tuning, tuning.brisk)
   expect settles(cautious) and settles(brisk)
   expect brisk.sum() < cautious.sum()
+}
+
+test "the peak sensitivity is under 1.5 when cautious and 2 when brisk, but not timidly so" {
+  model = each(models)
+  tuning = experiment(model).tuning()
+  expect 1.25 < peak_sensitivity(model, tuning.cautious) < 1.5
+  expect 1.35 < peak_sensitivity(model, tuning.brisk) < 2.0
+}
+
+test "those limits hold for nearly all of a grid of 96 processes, and the rest come close" {
+  var cautious = List<F64>(), brisk = List<F64>()
+  for delay in [0.2, 0.6, 2.0] {
+    for lag in [0.2, 0.6, 2.0, 6.0] {
+      for lags in [[lag, 0.0, 0.0], [lag, lag / 4.0, 0.0], [lag, lag, 0.0], [lag, lag, lag]] {
+        for integrates in [false, true] {
+          model = Model { delay, lags, integrates }
+          tuning = experiment(model).tuning()
+          cautious.push(peak_sensitivity(model, tuning.cautious))
+          brisk.push(peak_sensitivity(model, tuning.brisk))
+        }
+      }
+    }
+  }
+
+  expect cautious.count(peak => peak >= 1.5) <= 2 and cautious.all(peak => peak < 1.55)
+  expect brisk.count(peak => peak >= 2.0) <= 7 and brisk.all(peak => peak < 2.3)
+}
+
+fn stronger(model: Model, factor: F64) -> Model { Model { ..model, gain: model.gain * factor } }
+
+// This checks margins.tests, and not the package.
+test "a simulated loop goes unstable just where its peak sensitivity says" {
+  model = each(models[3], models[7], models[10], Model { delay: 0.2, damping: 0.5 })
+  tuning = experiment(model).tuning()
+  var factor = 1.0
+  while peak_sensitivity(stronger(model, factor), tuning.brisk).is_finite() { factor *= 1.05 }
+
+  for (share, is_stable) in [(0.9, true), (1.05, false)] {
+    errors = errors_after_load(stronger(model, factor * share), tuning, tuning.brisk)
+    quarter = errors.size / 4
+    expect (errors.last_items(quarter).sum() < errors.first_items(quarter).sum()) == is_stable
+  }
+}
+
+// With a dead time of one tick and only integral action, the sensitivity peaks at the highest
+// frequency, where it's 1 / (1 - ki * tick / 2).
+test "the peak sensitivity of the simplest loop is what the theory says" {
+  gains = Gains { kp: 0.0, ki: 1.0 / tick_seconds, kd: 0.0, filter_time: 0s }
+  expect peak_sensitivity(Model {}, gains).is_near(2.0, 1e-6)
 }
 
 test "cautious gains survive a process that's become half or twice as strong" {
@@ -98,6 +148,8 @@ test "whatever the process, any gains that are offered hold the target" (
   }
 
   tuning = experiment(model, at_rest, seed).tuning() catch _ { return }
+  expect peak_sensitivity(model, tuning.cautious) < 2.0
+  expect peak_sensitivity(model, tuning.brisk) < 3.0
   expect settles(errors_after_load(model, tuning, tuning.cautious))
   expect settles(errors_after_load(model, tuning, tuning.brisk))
 }

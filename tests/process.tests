@@ -18,6 +18,12 @@ pub data Model {
   damping: F64? = none,
 }
 
+pub fn Model.delay_ticks(self) -> Int {
+  var ticks = 0
+  while F64(ticks) * tick_seconds < @delay { ticks += 1 }
+  ticks
+}
+
 pub const tick = 20ms
 pub const tick_seconds = tick.float_seconds()
 
@@ -45,7 +51,7 @@ pub type Process {
 pub fn Process.new(model: Model, output: F64, seed: u16 = 1) -> Process {
   drive = model.gain * (output - model.rest_output)
   var in_transit = Deque<F64>()
-  while F64(in_transit.size) * tick_seconds < model.delay { in_transit.push_back(drive) }
+  for _ in 0..model.delay_ticks() { in_transit.push_back(drive) }
   value = if model.integrates { 0.0 } else { drive }
   Process {
     model,

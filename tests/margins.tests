@@ -1,0 +1,78 @@
+// How near a controlled process is to instability, worked out from how it answers sine waves.
+//
+// Every signal changes once a tick, as in process.tests, so the formulas are exact for those
+// processes. control.tests checks them against a simulation.
+import autotune { Gains }
+import math { pi, tau }
+import ./process { Model, tick_seconds }
+
+data Complex { real: F64, imaginary: F64 = 0.0 }
+
+Complex is vector
+
+const one = Complex { real: 1.0 }
+
+fn Complex.times(self, other: Complex) -> Complex {
+  Complex {
+    real: @real * other.real - @imaginary * other.imaginary,
+    imaginary: @real * other.imaginary + @imaginary * other.real,
+  }
+}
+
+fn Complex.over(self, other: Complex) -> Complex {
+  self * Complex { ..other, imaginary: -other.imaginary } / other.size().powi(2)
+}
+
+fn Complex.size(self) -> F64 { @real.hypot(@imaginary) }
+
+fn Complex.angle(self) -> F64 { @imaginary.atan2(@real) }
+
+// Each of these gives the factor that a sine wave is multiplied by. `frequency` is in radians a
+// second.
+fn delayed(frequency: F64, ticks: Int = 1) -> Complex {
+  angle = -frequency * F64(ticks) * tick_seconds
+  Complex { real: angle.cos(), imaginary: angle.sin() }
+}
+
+fn rate_of_change(frequency: F64) -> Complex { (one - delayed(frequency)) / tick_seconds }
+
+fn through_process(model: Model, frequency: F64) -> Complex {
+  rate = rate_of_change(frequency)
+
+  // An output first shows in the next tick's reading.
+  var factor = delayed(frequency, model.delay_ticks() + 1) * model.gain
+  for lag in model.lags { factor = factor / (one + rate * lag) }
+  if model.damping is some(damping) {
+    factor = factor / (rate * rate + (one + rate * (2.0 * damping)) * delayed(frequency))
+  }
+
+  if model.integrates { factor / rate } else { factor }
+}
+
+fn through_controller(gains: Gains, frequency: F64) -> Complex {
+  rate = rate_of_change(frequency)
+  filtered_rate = rate / (one + rate * gains.filter_time.float_seconds())
+  one * gains.kp + one * gains.ki / rate + filtered_rate * gains.kd
+}
+
+const lowest_frequency = 1e-4
+const frequencies = 1500
+
+// The most that the controller magnifies a disturbance by, at any frequency. Under 2 is the usual
+// aim, and over 3 rings badly. It's infinite if the loop is unstable.
+pub fn peak_sensitivity(model: Model, gains: Gains) -> F64 {
+  ratio = (pi / tick_seconds / lowest_frequency).pow(1.0 / F64(frequencies))
+  var peak = 0.0
+
+  // At first, the angle is a quarter turn behind for each integrator.
+  var angle = if model.integrates { -pi } else { -pi / 2.0 }
+  for index in 0..=frequencies {
+    frequency = lowest_frequency * ratio.powi(index)
+    reduction = one + through_process(model, frequency) * through_controller(gains, frequency)
+    peak = max(peak, 1.0 / reduction.size())
+    angle += (reduction.angle() - angle + pi).floor_mod(tau) - pi
+  }
+
+  // Nyquist's criterion: a stable loop ends with no turns left over.
+  if angle.abs() < pi / 2.0 { peak } else { F64.infinity() }
+}
