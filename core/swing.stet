@@ -43,6 +43,7 @@ pub fn Swing.add(
     return none
   }
 
+  harmonics = open.wave.harmonics()
   cycle = Cycle {
     number,
     start: open.start,
@@ -50,8 +51,8 @@ pub fn Swing.add(
     // The relay is now back where it was for the first half.
     high_time: if @relay.is_high(settings) { first_half } else { age - first_half },
     outputs: @relay.levels,
-    height: open.wave.height(1),
-    third_harmonic: open.wave.height(3),
+    height: harmonics[0].height(),
+    third_harmonic: harmonics[2].height(),
     readings: open.wave.readings,
     finest_change: open.wave.finest_change,
   }

@@ -3,6 +3,7 @@
 // A cycle's period isn't known until it ends, so its readings have to be kept. They're merged into
 // segments that grow with the time so far, so that a cycle of any length has only a few thousand.
 
+import arrays
 import math { tau }
 
 // A segment of several readings never covers more than 1/resolution of the cycle.
@@ -41,20 +42,41 @@ pub fn Wave.add(edit self, time: Duration, value: F64) {
   }
 }
 
-// The peak-to-peak height of the sine wave that best fits, among those that repeat `harmonic` times
-// in the wave's length. Every reading counts, so noise moves it far less than it moves a peak.
-pub fn Wave.height(self, harmonic: Int) -> F64 {
-  seconds = @length().float_seconds()
-  frequency = tau * F64(harmonic) / seconds
+// A sine wave, as the peak-to-peak heights of a sine and a cosine that add up to it.
+pub data Harmonic { sine: F64 = 0.0, cosine: F64 = 0.0 }
 
-  var sine_part = 0.0, cosine_part = 0.0
+pub Harmonic is vector
+
+pub fn Harmonic.height(self) -> F64 { @sine.hypot(@cosine) }
+
+fn at_angle(angle: F64) -> Harmonic { Harmonic { sine: angle.sin(), cosine: angle.cos() } }
+
+// Adds two angles, which is much cheaper than working out a new sine and cosine.
+fn Harmonic.turned(self, by: Harmonic) -> Harmonic {
+  Harmonic {
+    sine: @sine * by.cosine + @cosine * by.sine,
+    cosine: @cosine * by.cosine - @sine * by.sine,
+  }
+}
+
+// The sine waves that best fit, which repeat from one to five times in the wave's length. Every
+// reading counts, so noise moves them far less than it moves a peak.
+pub fn Wave.harmonics(self) -> [Harmonic; 5] {
+  seconds = @length().float_seconds()
+  frequency = tau / seconds
+
+  var totals = [Harmonic {}; 5]
   for segment in @segments {
     half_width = frequency * (segment.end - segment.start).float_seconds() / 2.0
-    middle = frequency * segment.start.float_seconds() + half_width
-    weight = segment.area * half_width.sin() / half_width
-    sine_part += weight * middle.sin()
-    cosine_part += weight * middle.cos()
+    first_spread = at_angle(half_width)
+    first_middle = at_angle(frequency * segment.start.float_seconds() + half_width)
+    var spread = first_spread, middle = first_middle
+    for index in 0..5 {
+      totals[index] += middle * (segment.area * spread.sine / (F64(index + 1) * half_width))
+      spread = spread.turned(first_spread)
+      middle = middle.turned(first_middle)
+    }
   }
 
-  4.0 * sine_part.hypot(cosine_part) / seconds
+  arrays.map(totals, total => total * 4.0 / seconds)
 }

@@ -1,6 +1,8 @@
 import math { pi }
 import random
 
+fn Wave.height(self, harmonic: Int) -> F64 { @harmonics()[harmonic - 1].height() }
+
 test "each harmonic is found, whatever its phase and however unevenly it's read" (seed: u16) {
   var rng = random.new(seed), wave = Wave.new()
   phase = tau * rng.float()
@@ -13,6 +15,26 @@ test "each harmonic is found, whatever its phase and however unevenly it's read"
   expect wave.height(1).is_near(4.0, 0.01)
   expect wave.height(2).is_near(0.0, 0.01)
   expect wave.height(3).is_near(1.0, 0.01)
+}
+
+test "a harmonic's sine and cosine are told apart" {
+  harmonic = each(1..=5)
+  var wave = Wave.new()
+  for tick in 1..=1000 {
+    // A value stands for the tick before it, so this is the angle in the middle of that tick.
+    angle = tau * F64(harmonic) * (F64(tick) - 0.5) / 1000.0
+    wave.add(tick * 1ms, 1.5 * angle.sin() - 0.5 * angle.cos())
+  }
+
+  for index, found in wave.harmonics() {
+    expected = if index + 1 == harmonic {
+      Harmonic { sine: 3.0, cosine: -1.0 }
+    } else {
+      Harmonic {}
+    }
+
+    expect (found - expected).height() < 0.01
+  }
 }
 
 test "a square wave has the textbook's harmonics" {
