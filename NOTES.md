@@ -21,5 +21,6 @@
 - A cycle is lopsided if the output is high for under 45% or over 55% of it. The outputs are then centered on its mean output, moving at most a quarter of the gap between them, and they close in if the permitted range is in the way. So they may end up more than `step` from the original.
 - A cycle's height is that of the sine wave that best fits it, from peak to peak.
 - Cycles agree if the largest period and height are within `tolerance` of the smallest.
+- Their shapes have to agree too, whatever `tolerance` is. From cycle to cycle, the second to fifth harmonics may scatter by 4% of the height, or by one and a half times what the measured noise explains if that's more.
 - A cycle counts only if it has at least 10 readings, is more than four times the noise high, and is at least three of the sensor's steps high. So a simulated pure dead time with no noise is refused as too coarse.
 - A process that can't be tuned keeps swinging until the time limit. The reason is "no crossing" if the output was still for the last quarter of the swing's time, and otherwise it's what was wrong with the latest cycles.

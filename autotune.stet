@@ -17,6 +17,7 @@ import ./core/relay { Relay, hysteresis_for }
 import ./core/settings as configuration
 import ./core/swing { Swing }
 import ./core/tuning { tuning_from }
+import ./core/wave
 
 pub type Settings = configuration.Settings
 pub type Range = configuration.Range
@@ -25,6 +26,7 @@ pub type BadSetting = configuration.BadSetting
 pub type Tuning = tuning.Tuning
 pub type Gains = gains.Gains
 pub type Cycle = cycles.Cycle
+pub type Harmonic = wave.Harmonic
 pub type Failure = failure.Failure
 pub type Obstacle = failure.Obstacle
 

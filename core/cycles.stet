@@ -2,6 +2,7 @@
 
 import ./failure { Obstacle }
 import ./settings { Range, Settings }
+import ./wave { Harmonic }
 
 // With fewer readings, a cycle shows how often the sensor is read, and not how the process behaves.
 const min_readings = 10
@@ -17,6 +18,16 @@ const min_height_per_noise = 4.0
 // of a step or two, whatever its real height and shape.
 const min_height_per_change = 3.0
 
+// The gains depend on the swing's shape. A sensor that smooths its readings has noise that wanders,
+// which looks small when it's measured and yet bends each cycle out of shape. Unlike the true shape
+// it doesn't repeat, so the overtones have to stay within this share of the height. At 0.05, about
+// one in 1,000 of the tests' smoothed experiments gets gains that ring badly.
+const max_scatter_per_height = 0.04
+
+// Noise that doesn't wander scatters an overtone by 4 times itself, over the square root of the
+// readings in a cycle. The hysteresis has allowed for that noise, so half as much again is let by.
+const max_scatter_per_noise = 6.0
+
 // One swing there and back, from a flip of the output to the next flip in the same direction.
 pub data Cycle {
   // The experiment's first cycle is number 1.
@@ -31,6 +42,8 @@ pub data Cycle {
   height: F64,
   // The same at three times the frequency, which is larger the sharper the swing's corners are.
   third_harmonic: F64,
+  // The sine waves at two to five times the frequency, which give the swing its shape.
+  overtones: [Harmonic; 4],
   readings: Int,
   // The least that the reading changed by. For a sensor that reads in steps, that's one step.
   finest_change: F64,
@@ -75,12 +88,33 @@ pub fn History.obstacle(self, settings: Settings, noise: F64) -> Obstacle? {
   if not @latest.all(cycle => cycle.height > min_height_per_noise * noise) { return :lost_in_noise }
   if not @latest.all(cycle => cycle.is_resolved()) { return :too_coarse }
   if not @latest.all(cycle => cycle.is_balanced()) { return :lopsided }
+
+  // Noise that bends the shape unsettles the period and height too, and no tolerance would cure it.
+  if not have_same_shape(@latest, noise) { return :shape_unsettled }
   if not agree(@latest.map(cycle => cycle.period.float_seconds()), settings.tolerance) {
     return :period_unsettled
   }
 
   if not agree(@latest.map(cycle => cycle.height), settings.tolerance) { return :height_unsettled }
   none
+}
+
+// Whether the overtones' standard deviation, from one cycle to another, is small enough.
+fn have_same_shape(cycles: [Cycle], noise: F64) -> Bool {
+  count = F64(cycles.size)
+  height = cycles.sum(cycle => cycle.height / count)
+  readings = cycles.sum(cycle => F64(cycle.readings) / count)
+
+  // This is in shares of the height, since the square of a vast or a tiny swing wouldn't fit.
+  var squares = 0.0
+  for index in 0..4 {
+    var mean = Harmonic {}
+    for cycle in cycles { mean += cycle.overtones[index] / count }
+    squares += cycles.sum(cycle => ((cycle.overtones[index] - mean).height() / height).powi(2))
+  }
+
+  scatter = (squares / (4.0 * (count - 1.0))).sqrt()
+  scatter <= max(max_scatter_per_height, max_scatter_per_noise * noise / height / readings.sqrt())
 }
 
 // Every value is compared with the largest, and not with its neighbor, which would let a slow

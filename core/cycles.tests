@@ -2,10 +2,10 @@ import ./samples { oven, steady }
 
 const tall = Cycle { ..steady, height: 3.0 }
 
-fn obstacle_after(cycles: [Cycle], settings: Settings = oven) -> Obstacle? {
+fn obstacle_after(cycles: [Cycle], settings: Settings = oven, noise: F64 = 0.1) -> Obstacle? {
   var history = History.new()
   for index, cycle in cycles { history.add(Cycle { ..cycle, number: index + 1 }, settings) }
-  history.obstacle(settings, 0.1)
+  history.obstacle(settings, noise)
 }
 
 test "the first cycle neither helps nor hinders" {
@@ -37,6 +37,25 @@ test "cycles that agree are still refused if they can't be trusted" {
   expect obstacle_after([Cycle { ..steady, height: each(0.0, 0.39, F64.nan()) }; 4])
     == :lost_in_noise
   expect obstacle_after([Cycle { ..steady, high_time: each(44s, 56s) }; 4]) == :lopsided
+}
+
+// A steady cycle with one overtone moved. Beside two steady ones, that's a scatter of `by` / 3.46.
+fn bent(index: Int, by: F64) -> Cycle {
+  var cycle = copy steady
+  cycle.overtones[index].cosine += by
+  cycle
+}
+
+test "the cycles' shapes have to agree, to 4% of their height" {
+  index = each(0..4)
+  expect obstacle_after([bent(index, 9.0), steady, bent(index, 0.27), steady]) is none
+  expect obstacle_after([steady, steady, bent(index, each(0.28, F64.nan())), steady])
+    == :shape_unsettled
+}
+
+test "shapes may differ by more if the measured noise explains it" {
+  expect obstacle_after([steady, steady, bent(0, 0.62), steady], noise: 0.3) is none
+  expect obstacle_after([steady, steady, bent(0, 0.63), steady], noise: 0.3) == :shape_unsettled
 }
 
 expect Cycle { ..steady, high_time: each(45s, 55s) }.is_balanced()

@@ -1,6 +1,7 @@
 // Values that the tests of several modules start from.
 import ./cycles { Cycle }
 import ./settings { Range, Settings }
+import ./wave { Harmonic }
 
 pub const oven = Settings {
   target: 60.0,
@@ -20,6 +21,7 @@ pub const steady = Cycle {
   outputs: Range { low: 30.0, high: 50.0 },
   height: 2.0,
   third_harmonic: 0.1,
+  overtones: [Harmonic {}, Harmonic { sine: 0.1 }, Harmonic {}, Harmonic {}],
   readings: 100,
   finest_change: 0.01,
 }

@@ -43,7 +43,7 @@ pub fn Swing.add(
     return none
   }
 
-  harmonics = open.wave.harmonics()
+  [first, second, third, fourth, fifth] = open.wave.harmonics()
   cycle = Cycle {
     number,
     start: open.start,
@@ -51,8 +51,9 @@ pub fn Swing.add(
     // The relay is now back where it was for the first half.
     high_time: if @relay.is_high(settings) { first_half } else { age - first_half },
     outputs: @relay.levels,
-    height: harmonics[0].height(),
-    third_harmonic: harmonics[2].height(),
+    height: first.height(),
+    third_harmonic: third.height(),
+    overtones: [second, third, fourth, fifth],
     readings: open.wave.readings,
     finest_change: open.wave.finest_change,
   }

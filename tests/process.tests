@@ -12,6 +12,8 @@ pub data Model {
   integrates: Bool = false,
   rest_output: F64 = 50.0,
   noise: F64 = 0.0,
+  // The sensor smooths its noise over this many seconds. It then wanders, but is no smaller.
+  smoothing: F64 = 0.0,
   // The sensor rounds to a multiple of this.
   sensor_step: F64? = none,
   // The damping ratio of a mass on a spring after the lags, which rings at one radian a second.
@@ -43,6 +45,8 @@ pub type Process {
   position: F64,
   speed: F64 = 0.0,
   rng: random.Rng,
+  // The latest reading's noise, in standard deviations.
+  wander: F64? = none,
   // What a perfect sensor would read.
   pub readonly value: F64,
 }
@@ -64,7 +68,11 @@ pub fn Process.new(model: Model, output: F64, seed: u16 = 1) -> Process {
 }
 
 pub fn Process.reading(edit self) -> F64 {
-  noisy = @value + @model.noise * @rng.normal()
+  kept = @model.smoothing / (@model.smoothing + tick_seconds)
+  fresh = @rng.normal()
+  wander = @wander.map(last => kept * last + (1.0 - kept * kept).sqrt() * fresh) else fresh
+  @wander = wander
+  noisy = @value + @model.noise * wander
   if @model.sensor_step is some(step) { (noisy / step).round() * step } else { noisy }
 }
 
