@@ -49,8 +49,9 @@ pub data Cycle {
   finest_change: F64,
 }
 
-// The share of the cycle for which the output was high.
-pub fn Cycle.duty(self) -> F64 { @high_time.float_seconds() / @period.float_seconds() }
+// The share of the cycle for which the output was high. Dividing whole numbers rounds only once, so
+// a share of exactly 45% isn't taken for less.
+pub fn Cycle.duty(self) -> F64 { F64(@high_time.micros()) / F64(@period.micros()) }
 
 pub fn Cycle.mean_output(self) -> F64 { @outputs.high * @duty() + @outputs.low * (1.0 - @duty()) }
 
