@@ -179,7 +179,7 @@ fn stage_after_noise(settings: Settings, noise: F64, elapsed: Duration, reading:
 fn stage_after_swing(settings: Settings, noise: F64, agreeing: [Cycle]) -> Stage {
   require not agreeing.is_empty()
 
-  found = tuning_from(agreeing, noise, settings.effect) catch reason { return :failed(reason) }
+  found = tuning_from(agreeing, noise, settings) catch reason { return :failed(reason) }
   :tuned(found)
 }
 

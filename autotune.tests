@@ -159,3 +159,17 @@ test "even a tiny or a vast swing gets finite gains that push the right way" {
     expect [offered.kp, offered.ki, offered.kd].all(gain => gain.is_finite())
   }
 }
+
+// With so small a step, the rounding in a mean is as large as the gap between the two outputs.
+test "the holding output is permitted, even at the very end of the range" {
+  limit = F64(each(1..=100))
+  settings = Settings {
+    ..oven,
+    original_output: limit,
+    permitted_outputs: Range { low: 0.0, high: limit },
+    step: limit * F64.epsilon(),
+    required_cycles: each(3, 5, 7),
+  }
+
+  expect after_swings([(20, 20, 1.0)], settings).tuning().holding_output <= limit
+}

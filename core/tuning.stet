@@ -4,7 +4,7 @@ import math { pi }
 import ./cycles { Cycle }
 import ./failure { Failure }
 import ./gains { Gains, Response }
-import ./settings { Effect }
+import ./settings { Effect, Settings }
 
 pub data Tuning {
   // These leave a wide margin for a process that changes. Start with them.
@@ -21,9 +21,10 @@ pub data Tuning {
   noise: F64,
 }
 
-pub fn tuning_from(cycles: [Cycle], noise: F64, effect: Effect) -> Tuning fails Failure {
+pub fn tuning_from(cycles: [Cycle], noise: F64, settings: Settings) -> Tuning fails Failure {
   require not cycles.is_empty()
 
+  effect = settings.effect
   var total_time = 0s
   for cycle in cycles { total_time += cycle.period }
   period = total_time / cycles.size
@@ -35,13 +36,18 @@ pub fn tuning_from(cycles: [Cycle], noise: F64, effect: Effect) -> Tuning fails 
   brisk = response.brisk_gains()
   if not (is_usable(cautious, effect) and is_usable(brisk, effect)) { fail :out_of_scale }
 
+  // Rounding can take the mean of outputs at the end of their range just past it.
+  permitted = settings.permitted_outputs
+  holding_output = mean(cycles, cycle => cycle.mean_output()).clamp(permitted.low, permitted.high)
+  if holding_output.is_nan() { fail :out_of_scale }
+
   Tuning {
     cautious,
     brisk,
     cycles: copy cycles,
     period,
     height: mean(cycles, cycle => cycle.height),
-    holding_output: mean(cycles, cycle => cycle.mean_output()),
+    holding_output,
     noise,
   }
 }
