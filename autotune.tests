@@ -173,3 +173,48 @@ test "the holding output is permitted, even at the very end of the range" {
 
   expect after_swings([(20, 20, 1.0)], settings).tuning().holding_output <= limit
 }
+
+test "a reading at a repeated time neither flips the output nor counts toward the noise" {
+  var swinging = after_noise(oven, 0.0)
+  expect swinging.update(11s, 60.0) == 50.0
+  expect swinging.update(11s, 70.0) == 50.0 and swinging.update(12s, 60.0) == 50.0
+
+  var measuring = Tuner.new(oven)
+  for tick in 0..19 {
+    expect measuring.update(tick * 1s, 60.0) == 40.0 and measuring.update(tick * 1s, 79.0) == 40.0
+  }
+
+  expect measuring.update(19s, 60.0) == 50.0 and measuring.update(20s, 60.001) == 30.0
+}
+
+// The swing has 4,000 seconds, so its last quarter starts at 3,010.
+test "a swing is stalled once the output has been still for more than its last quarter" {
+  (last_flip, expected) =
+    each((3010s - 1us, Obstacle.no_crossing), (3010s, Obstacle.too_few_cycles))
+  var tuner = after_noise(Settings { ..oven, time_limit: 4010s }, 0.0)
+  if each(false, true) { _ = tuner.update(20s, 61.0) }
+  _ = tuner.update(last_flip, if tuner.output() == 50.0 { 61.0 } else { 59.0 })
+  _ = tuner.update(4010s, 60.0)
+  expect tuner.tuning() fails :timed_out(obstacle) and obstacle == expected
+}
+
+test "a lopsided cycle is corrected only if it has ten readings" {
+  expect after_swings([(2, 7, 1.0)]).latest_cycles()[0].outputs == Range { low: 30.0, high: 50.0 }
+  expect after_swings([(2, 8, 1.0)]).latest_cycles()[0].outputs.low > 50.0
+}
+
+test "noise too large to square is too noisy, and doesn't start a swing" {
+  tuner = after_noise(Settings { ..oven, safe_readings: widest }, each(1e200, widest.high))
+  expect tuner.output() == 40.0
+  expect tuner.tuning() fails :too_noisy(_)
+}
+
+test "the caller can cancel in mid-swing, but can't cancel gains that were found" {
+  var swinging = after_noise(oven, 0.0)
+  expect swinging.output() == 50.0 and swinging.cancel() == 40.0
+  expect swinging.update(11s, 59.0) == 40.0
+
+  var tuned = after_swings([(20, 20, 1.0)])
+  found = tuned.tuning()
+  expect tuned.cancel() == 40.0 and tuned.update(2h, 99.0) == 40.0 and tuned.tuning() == found
+}

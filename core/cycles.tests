@@ -58,6 +58,28 @@ test "shapes may differ by more if the measured noise explains it" {
   expect obstacle_after([steady, steady, bent(0, 0.63), steady], noise: 0.3) == :shape_unsettled
 }
 
+test "a cycle that only just meets a limit counts" {
+  cycle = each(
+    Cycle { ..steady, readings: 10 },
+    Cycle { ..steady, height: 0.41 },
+    Cycle { ..steady, height: 1.5, finest_change: 0.5 },
+  )
+  expect obstacle_after([cycle; 4]) is none
+}
+
+test "one cycle that can't be trusted is enough, wherever it comes" {
+  (flawed, obstacle) = each(
+    (Cycle { ..steady, readings: 9 }, Obstacle.too_fast),
+    (Cycle { ..steady, height: 0.4 }, Obstacle.lost_in_noise),
+    (Cycle { ..steady, finest_change: 0.67 }, Obstacle.too_coarse),
+    (Cycle { ..steady, high_time: 44s }, Obstacle.lopsided),
+  )
+
+  var cycles = [steady; 4]
+  cycles[each(1..4)] = flawed
+  expect obstacle_after(cycles) == obstacle
+}
+
 expect Cycle { ..steady, high_time: each(45s, 55s) }.is_balanced()
 expect Cycle { ..steady, period: 400ms, high_time: each(180ms, 220ms) }.is_balanced()
 expect Cycle { ..steady, high_time: 25s }.mean_output() == 35.0
