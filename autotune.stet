@@ -9,7 +9,7 @@ pub module
 // A panic in mid-swing would leave the caller's output where it was.
 must only panic explicitly
 
-import ./core/cycles { History }
+import ./core/cycles { History, support_gains }
 import ./core/failure
 import ./core/gains
 import ./core/noise { NoiseMeter }
@@ -52,6 +52,12 @@ pub type Tuner {
   claim if @stage is :swinging(swing) { @history.obstacle(@settings, swing.noise) is not none }
   claim if @stage is :measuring_noise(_) { @history.latest.is_empty() }
   claim if @stage is :tuned(found) { are_good_evidence(found.cycles, @settings) }
+  claim if @stage is :tuned(found) {
+    support_gains(found.cycles, @settings.tolerance, found.noise)
+  }
+  claim if @stage is :tuned(found) {
+    found.follows_from_its_cycles(@settings) and found.is_safe_to_try(@settings)
+  }
 
 pub fn Tuner.new(settings: Settings) -> Tuner fails BadSetting {
   claim succeeds == (settings.mistake() is none)
@@ -122,6 +128,16 @@ pub fn Tuner.tuning(self) -> Tuning fails Failure {
     not @is_running() and are_good_evidence(result.cycles, @settings)
   }
 
+  claim if succeeds {
+    support_gains(result.cycles, @settings.tolerance, result.noise)
+  }
+
+  claim if succeeds {
+    result.follows_from_its_cycles(@settings) and result.is_safe_to_try(@settings)
+  }
+
+  claim succeeds == (@stage is :tuned(_))
+
   match @stage {
     :measuring_noise(_) | :swinging(_) => fail :still_running
     :tuned(found) => found
@@ -145,6 +161,10 @@ fn Tuner.reason_to_stop(self, now: Duration, reading: F64) -> Failure? {
 
 fn Tuner.measure(edit self, now: Duration, reading: F64) {
   proved require now - (@started() else now) < @settings.time_limit
+
+  claim if (old self).is_running() {
+    @is_running() or @stage is :tuned(_) | :failed(:too_noisy(_)) | :failed(:out_of_scale)
+  }
 
   // A coarse clock gives several readings the same time. Only the first is measured.
   if @times?.latest == now { return }
@@ -178,6 +198,15 @@ fn stage_after_noise(settings: Settings, noise: F64, elapsed: Duration, reading:
 
 fn stage_after_swing(settings: Settings, noise: F64, agreeing: [Cycle]) -> Stage {
   require not agreeing.is_empty()
+  proved require settings.mistake() is none
+
+  claim result is :tuned(_) | :failed(:out_of_scale)
+  claim if result is :tuned(found) {
+    identical(found.cycles, agreeing)
+      and identical(found.noise, noise)
+      and found.follows_from_its_cycles(settings)
+      and found.is_safe_to_try(settings)
+  }
 
   found = tuning_from(agreeing, noise, settings) catch reason { return :failed(reason) }
   :tuned(found)

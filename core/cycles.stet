@@ -84,6 +84,10 @@ pub fn History.add(edit self, cycle: Cycle, settings: Settings) {
 
 // Returns none if the latest cycles support gains.
 pub fn History.obstacle(self, settings: Settings, noise: F64) -> Obstacle? {
+  claim (result is none)
+    == (@latest.size >= settings.required_cycles
+      and support_gains(@latest, settings.tolerance, noise))
+
   if @latest.size < settings.required_cycles { return :too_few_cycles }
   if not @latest.all(cycle => cycle.is_measurable()) { return :too_fast }
   if not @latest.all(cycle => cycle.height > min_height_per_noise * noise) { return :lost_in_noise }
@@ -127,4 +131,22 @@ fn agree(values: [F64], tolerance: F64) -> Bool {
 
   largest = values.max() else return true
   values.all(value => largest <= value * (1.0 + tolerance))
+}
+
+// Every cycle counts and isn't lopsided, and they all agree. The numbers are those in NOTES.md.
+pub spec fn support_gains(cycles: [Cycle], tolerance: F64, noise: F64) -> Bool {
+  limit = 1.0 + tolerance
+  (every cycle in cycles {
+    cycle.readings >= 10
+      and cycle.height > 4.0 * noise
+      and cycle.height >= 3.0 * cycle.finest_change
+      and 0.45 <= F64(cycle.high_time.micros()) / F64(cycle.period.micros()) <= 0.55
+  })
+    and have_same_shape(cycles, noise)
+    and every a in cycles {
+      every b in cycles {
+        a.height <= b.height * limit
+          and a.period.float_seconds() <= b.period.float_seconds() * limit
+      }
+    }
 }

@@ -23,10 +23,26 @@ pub data Tuning {
 
 pub fn tuning_from(cycles: [Cycle], noise: F64, settings: Settings) -> Tuning fails Failure {
   require not cycles.is_empty()
+  proved require settings.mistake() is none
+
+  claim if fails { fails :out_of_scale }
+  claim if succeeds {
+    identical(result.cycles, cycles)
+      and identical(result.noise, noise)
+      and result.follows_from_its_cycles(settings)
+      and result.is_safe_to_try(settings)
+  }
 
   effect = settings.effect
   var total_time = 0s
-  for cycle in cycles { total_time += cycle.period }
+  for at, cycle in cycles {
+    invariant if every done in cycles { done.period >= 0s } {
+      total_time.micros() == min(cycles[..at].sum(done => done.period.micros()), 1 << 60)
+    }
+
+    total_time += cycle.period
+  }
+
   period = total_time / cycles.size
 
   gain = mean(cycles, cycle => gain_at(cycle, 1.0, cycle.height))
@@ -69,4 +85,47 @@ fn is_usable(proposed: Gains, effect: Effect) -> Bool {
 
 fn mean(cycles: [Cycle], value_of: fn(Cycle) -> F64) -> F64 {
   cycles.sum(cycle => value_of(cycle) / F64(cycles.size))
+}
+
+// The period, height and holding output are means over all of the tuning's cycles, and the gains
+// are the recipes' for the mean response of those cycles.
+pub spec fn Tuning.follows_from_its_cycles(self, settings: Settings) -> Bool {
+  opaque
+
+  count = F64(@cycles.size)
+  permitted = settings.permitted_outputs
+  gain = @cycles.sum(cycle => gain_at(cycle, 1.0, cycle.height) / count)
+  third_gain = @cycles.sum(cycle => gain_at(cycle, 3.0, cycle.third_harmonic) / count)
+  response = Response {
+    period: @period,
+    gain: settings.effect.sign * gain,
+    sharpness: third_gain / gain,
+  }
+
+  identical(@height, @cycles.sum(cycle => cycle.height / count))
+    and identical(
+      @holding_output,
+      @cycles.sum(cycle => cycle.mean_output() / count).clamp(permitted.low, permitted.high),
+    )
+    and identical(@cautious, response.cautious_gains())
+    and identical(@brisk, response.brisk_gains())
+    and @cycles.size > 0
+    and if every cycle in @cycles { cycle.period >= 0s } {
+      @period.micros() == min(@cycles.sum(cycle => cycle.period.micros()), 1 << 60) / @cycles.size
+    }
+}
+
+// A controller that's built from the tuning starts at a permitted output, and never pushes the
+// reading away from its target.
+pub spec fn Tuning.is_safe_to_try(self, settings: Settings) -> Bool {
+  settings.permitted_outputs.low <= @holding_output <= settings.permitted_outputs.high
+    and pushes_toward_target(@cautious, settings.effect)
+    and pushes_toward_target(@brisk, settings.effect)
+}
+
+spec fn pushes_toward_target(offered: Gains, effect: Effect) -> Bool {
+  offered.kp.is_finite() and offered.ki.is_finite() and offered.kd.is_finite() and match effect {
+    :raises => offered.kp > 0.0 and offered.ki > 0.0
+    :lowers => offered.kp < 0.0 and offered.ki < 0.0
+  }
 }
