@@ -7,7 +7,7 @@
 pub module
 
 // A panic in mid-swing would leave the caller's output where it was.
-must only panic explicitly
+must not panic
 
 import ./core/cycles { History, support_gains }
 import ./core/failure
@@ -47,10 +47,21 @@ pub type Tuner {
   claim if @is_running() and @times is some(times) {
     times.latest - times.first < @settings.time_limit
   }
+  // Each reading that's measured is at least a microsecond after the last, so no count can
+  // overflow.
+  claim if @stage is :measuring_noise(meter) {
+    meter.count <= @elapsed().micros() + 1 and (@times is not none or meter.count == 0)
+  }
+  claim if @stage is :swinging(swing) {
+    @times is not none
+      and swing.has_reached(@elapsed())
+      and @history.completed <= @elapsed().micros()
+  }
+  claim @elapsed() >= 0s
   claim @history.latest.size <= @settings.required_cycles
   // An experiment goes on only while its cycles don't support gains.
   claim if @stage is :swinging(swing) { @history.obstacle(@settings, swing.noise) is not none }
-  claim if @stage is :measuring_noise(_) { @history.latest.is_empty() }
+  claim if @stage is :measuring_noise(_) { @history.completed == 0 }
   claim if @stage is :tuned(found) { are_good_evidence(found.cycles, @settings) }
   claim if @stage is :tuned(found) {
     support_gains(found.cycles, @settings.tolerance, found.noise)
@@ -73,6 +84,8 @@ pub fn Tuner.new(settings: Settings) -> Tuner fails BadSetting {
 // reading, counted from any fixed moment. The call that ends the experiment returns the original
 // output, and so does every call after it.
 pub fn Tuner.update(edit self, now: Duration, reading: F64) -> F64 {
+  claim never panics
+  claim terminates
   claim result == @output() and identical(@settings, old @settings)
   claim if not (old self).is_running() { identical(self, old self) }
 
@@ -90,6 +103,11 @@ pub fn Tuner.update(edit self, now: Duration, reading: F64) -> F64 {
     now >= ((old @times)?.latest else now) and now - start < old @settings.time_limit
   claim if (old self).is_running() and is_safe and is_in_time {
     @is_running() or @stage is :tuned(_) | :failed(:too_noisy(_)) | :failed(:out_of_scale)
+  }
+
+  claim if is_safe and (old @times)?.latest == now { identical(self, old self) }
+  claim if (old self).is_running() and is_safe and now < ((old @times)?.latest else now) {
+    @stage is :failed(:clock_went_backward)
   }
 
   if @is_running() {
@@ -160,6 +178,7 @@ fn Tuner.reason_to_stop(self, now: Duration, reading: F64) -> Failure? {
 }
 
 fn Tuner.measure(edit self, now: Duration, reading: F64) {
+  proved require now >= (@times?.latest else now)
   proved require now - (@started() else now) < @settings.time_limit
 
   claim if (old self).is_running() {
@@ -216,11 +235,18 @@ fn stage_after_swing(settings: Settings, noise: F64, agreeing: [Cycle]) -> Stage
 fn Tuner.obstacle(self, elapsed: Duration) -> Obstacle {
   :swinging(swing) = @stage else return :too_few_readings
   if swing.is_stalled(elapsed) { return :no_crossing }
+
+  // The claims on Tuner prove that this panic is never reached.
   @history.obstacle(@settings, swing.noise) else panic("cycles that agree end the experiment")
 }
 
 // The time of the first reading, for claims.
 spec fn Tuner.started(self) -> Duration? { @times?.first }
+
+// The time from the first reading to the latest, for claims.
+spec fn Tuner.elapsed(self) -> Duration {
+  if @times is some(times) { times.latest - times.first } else { 0s }
+}
 
 // There are as many cycles as required, they're consecutive, none is the first or is lopsided, and
 // each agrees with every other.

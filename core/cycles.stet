@@ -67,7 +67,7 @@ pub fn Cycle.is_lopsided(self) -> Bool {
 }
 
 // The cycles that gains would come from, which are the latest `required_cycles` after the first.
-pub type History { pub readonly completed: Size = 0, pub readonly latest: List<Cycle> = [] }
+pub type History { pub readonly completed: Int = 0, pub readonly latest: List<Cycle> = [] }
   claim @completed >= 0 and (@latest.is_empty() or @latest.size < @completed)
   claim every i, cycle in @latest { cycle.number == @completed - @latest.size + 1 + i }
 

@@ -8,18 +8,21 @@
 const min_readings = 20
 
 pub type NoiseMeter {
-  count: Int = 0,
+  pub readonly count: Int = 0,
   mean_time: F64 = 0.0,
   mean_reading: F64 = 0.0,
   time_squares: F64 = 0.0,
   reading_squares: F64 = 0.0,
   products: F64 = 0.0,
 }
+  claim @count >= 0
 
 pub fn NoiseMeter.new() -> NoiseMeter { NoiseMeter {} }
 
 // Each reading has to be later than the one before.
 pub fn NoiseMeter.add(edit self, time: Duration, reading: F64) {
+  require @count < Int.max_value()
+
   seconds = time.float_seconds()
   time_offset = seconds - @mean_time
   reading_offset = reading - @mean_reading

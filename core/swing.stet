@@ -21,6 +21,12 @@ pub fn Swing.new(relay: Relay, noise: F64, start: Duration) -> Swing {
   Swing { relay, noise, start }
 }
 
+// Whether the latest reading came at `time` or before.
+pub spec fn Swing.has_reached(self, time: Duration) -> Bool {
+  open = @open else return true
+  open.start >= 0s and open.start.micros() + open.wave.length().micros() <= time.micros()
+}
+
 // If the reading completes a cycle, returns that cycle with the given number.
 pub fn Swing.add(
   edit self,
@@ -29,6 +35,10 @@ pub fn Swing.add(
   reading: F64,
   number: Int,
 ) -> Cycle? {
+  proved require @has_reached(time - 1us) and time > 0s
+
+  claim @has_reached(time)
+
   has_flipped = @relay.follow(settings.target, reading)
   edit open = @open else {
     if has_flipped { @open = OpenCycle { start: time } }

@@ -19,14 +19,18 @@ pub type Wave {
   // The least that one value has differed from the one before, leaving out repeats.
   pub readonly finest_change: F64 = F64.infinity(),
 }
+  claim 0 <= @readings <= @length().micros()
 
 pub fn Wave.new() -> Wave { Wave {} }
 
 pub fn Wave.length(self) -> Duration { @segments.last()?.end else 0s }
 
-// Adds a value that stands for the time since the one before, so readings may come unevenly. `time`
-// has to be later than that one's.
+// Adds a value that stands for the time since the one before, so readings may come unevenly.
 pub fn Wave.add(edit self, time: Duration, value: F64) {
+  proved require time > @length()
+
+  claim @length() == time and @readings == old @readings + 1
+
   start = @length()
   area = value * (time - start).float_seconds()
   @readings += 1
