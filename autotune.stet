@@ -41,6 +41,8 @@ pub type Tuner {
   stage: Stage,
   times: Times? = none,
   history: History = History.new(),
+  // When the output flipped, counted from the first reading. Only proofs keep this.
+  flips: ProofOnly<List<Duration>> = proof_only([]),
 }
   claim @settings.mistake() is none
   claim if @stage is :swinging(swing) { @settings.permits(swing.relay.levels) }
@@ -62,6 +64,11 @@ pub type Tuner {
   // An experiment goes on only while its cycles don't support gains.
   claim if @stage is :swinging(swing) { @history.obstacle(@settings, swing.noise) is not none }
   claim if @stage is :measuring_noise(_) { @history.completed == 0 }
+  // Cycle 1 runs from the first flip to the third, cycle 2 from there to the fifth, and so on.
+  claim every cycle in @history.latest { cycle.lies_between(@flips) }
+  claim if @stage is :measuring_noise(_) { @flips.is_empty() }
+  claim if @stage is :swinging(swing) { swing.accounts_for(@flips, @history.completed) }
+  claim if @stage is :tuned(found) { identical(found.cycles, @history.latest) }
   claim if @stage is :tuned(found) { are_good_evidence(found.cycles, @settings) }
   claim if @stage is :tuned(found) {
     support_gains(found.cycles, @settings.tolerance, found.noise)
@@ -110,6 +117,19 @@ pub fn Tuner.update(edit self, now: Duration, reading: F64) -> F64 {
     @stage is :failed(:clock_went_backward)
   }
 
+  // The output flips just when a reading that's measured has passed the target, and it never moves
+  // in mid-swing otherwise.
+  spec is_measured = is_safe and is_in_time and (old @times)?.latest != now
+  claim if old @stage is :swinging(before)
+      and is_measured
+      and before.relay.is_passed_by(@settings.target, reading) {
+    @flips == old @flips + [now - start]
+      and if @stage is :swinging(after) { after.relay.is_pushing_up != before.relay.is_pushing_up }
+  } else {
+    @flips == old @flips
+      and if old @stage is :swinging(_) and @is_running() { identical(result, (old self).output()) }
+  }
+
   if @is_running() {
     match @reason_to_stop(now, reading) {
       some(reason) => @stage = :failed(reason)
@@ -152,6 +172,10 @@ pub fn Tuner.tuning(self) -> Tuning fails Failure {
 
   claim if succeeds {
     result.follows_from_its_cycles(@settings) and result.is_safe_to_try(@settings)
+  }
+
+  claim if succeeds {
+    every cycle in result.cycles { cycle.lies_between(@flips) }
   }
 
   claim succeeds == (@stage is :tuned(_))
@@ -199,9 +223,18 @@ fn Tuner.measure(edit self, now: Duration, reading: F64) {
       }
     }
     :swinging(swing) => {
+      @flips = proof_only(
+        if swing.relay.is_passed_by(@settings.target, reading) {
+          @flips + [elapsed]
+        } else {
+          @flips
+        }
+      )
       cycle = swing.add(@settings, elapsed, reading, @history.completed + 1) else return
       @history.add(cycle, @settings)
       if @history.obstacle(@settings, swing.noise) is none {
+        prove @history.latest.size == @settings.required_cycles
+        prove are_good_evidence(@history.latest, @settings)
         @stage = stage_after_swing(@settings, swing.noise, @history.latest)
       }
     }

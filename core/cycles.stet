@@ -66,6 +66,15 @@ pub fn Cycle.is_lopsided(self) -> Bool {
   @duty() < balanced_duty.low or @duty() > balanced_duty.high
 }
 
+// Whether the cycle starts at the flip that its number says, and ends two flips later.
+pub spec fn Cycle.lies_between(self, flips: [Duration]) -> Bool {
+  first = 2 * (@number - 1)
+  0 <= first
+    and first + 2 < flips.size
+    and @start == flips[first]
+    and @period == flips[first + 2] - flips[first]
+}
+
 // The cycles that gains would come from, which are the latest `required_cycles` after the first.
 pub type History { pub readonly completed: Int = 0, pub readonly latest: List<Cycle> = [] }
   claim @completed >= 0 and (@latest.is_empty() or @latest.size < @completed)
@@ -75,6 +84,8 @@ pub fn History.new() -> History { History {} }
 
 pub fn History.add(edit self, cycle: Cycle, settings: Settings) {
   require cycle.number == @completed + 1
+
+  claim if old @latest.size <= settings.required_cycles { @latest.size <= settings.required_cycles }
 
   @completed += 1
   if cycle.number == 1 { return }

@@ -32,6 +32,13 @@ pub fn Relay.output(self, settings: Settings) -> F64 {
   if @is_high(settings) { @levels.high } else { @levels.low }
 }
 
+// Whether the reading has gone more than the hysteresis past the target, in the way that it's
+// pushed.
+pub spec fn Relay.is_passed_by(self, target: F64, reading: F64) -> Bool {
+  (@is_pushing_up and reading > target + @hysteresis)
+    or (not @is_pushing_up and reading < target - @hysteresis)
+}
+
 // Flips if the reading has crossed the target, and says whether it did.
 pub fn Relay.follow(edit self, target: F64, reading: F64) -> Bool {
   has_crossed = if @is_pushing_up {

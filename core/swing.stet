@@ -27,6 +27,14 @@ pub spec fn Swing.has_reached(self, time: Duration) -> Bool {
   open.start >= 0s and open.start.micros() + open.wave.length().micros() <= time.micros()
 }
 
+// Whether these are the flips of `completed` cycles, and then of the one that's under way.
+pub spec fn Swing.accounts_for(self, flips: [Duration], completed: Int) -> Bool {
+  open = @open else return flips.is_empty() and completed == 0
+  completed >= 0
+    and flips.size == 2 * completed + (if open.first_half is none { 1 } else { 2 })
+    and flips[2 * completed] == open.start
+}
+
 // If the reading completes a cycle, returns that cycle with the given number.
 pub fn Swing.add(
   edit self,
