@@ -46,6 +46,12 @@ pub type Tuner {
 }
   claim @settings.mistake() is none
   claim if @stage is :swinging(swing) { @settings.permits(swing.relay.levels) }
+  claim if @stage is :swinging(swing) {
+    hysteresis = swing.relay.hysteresis
+    hysteresis >= 4.0 * swing.noise
+      and hysteresis >= @settings.min_hysteresis
+      and @settings.has_room_for(hysteresis)
+  }
   claim if @is_running() and @times is some(times) {
     times.latest - times.first < @settings.time_limit
   }
@@ -156,6 +162,17 @@ pub fn Tuner.is_running(self) -> Bool { @stage is :measuring_noise(_) | :swingin
 pub fn Tuner.output(self) -> F64 {
   claim @settings.permitted_outputs.low <= result <= @settings.permitted_outputs.high
   claim if not @is_running() { result == @settings.original_output }
+  claim if @stage is :swinging(swing) {
+    levels = swing.relay.levels
+    (for_rising, for_falling) = match @settings.effect {
+      :raises => (levels.high, levels.low)
+      :lowers => (levels.low, levels.high)
+    }
+
+    result == if swing.relay.is_pushing_up { for_rising } else { for_falling }
+  } else {
+    result == @settings.original_output
+  }
 
   if @stage is :swinging(swing) { swing.relay.output(@settings) } else { @settings.original_output }
 }

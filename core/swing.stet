@@ -47,6 +47,13 @@ pub fn Swing.add(
 
   claim @has_reached(time)
 
+  // Only a lopsided cycle that's long enough to measure, and isn't the first, moves the outputs.
+  claim identical(@relay.levels, old @relay.levels)
+    or (result is some(done)
+      and done.number > 1
+      and done.readings >= 10
+      and not (0.45 <= done.duty() <= 0.55))
+
   has_flipped = @relay.follow(settings.target, reading)
   edit open = @open else {
     if has_flipped { @open = OpenCycle { start: time } }
