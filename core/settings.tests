@@ -19,6 +19,12 @@ test "the target needs room on both sides" {
     == :min_hysteresis
 }
 
+test "the hysteresis has to fit on the nearer side of the target" {
+  near_a_limit = Settings { ..oven, target: each(45.0, 75.0) }
+  expect Settings { ..near_a_limit, min_hysteresis: 4.9 }.mistake() is none
+  expect Settings { ..near_a_limit, min_hysteresis: 5.0 }.mistake() == :min_hysteresis
+}
+
 test "a number that's out of range is named" {
   expect Settings { ..oven, original_output: each(-1.0, 101.0, F64.nan()) }.mistake()
     == :original_output

@@ -57,6 +57,14 @@ test "the peak sensitivity is under 1.5 when cautious and 2 when brisk, but not 
   expect 1.35 < peak_sensitivity(model, tuning.brisk) < 2.0
 }
 
+// These have a square, a triangular and a sine-shaped swing.
+test "the hardest processes use up most of those limits" {
+  model = each(models[0], models[9], models[8])
+  tuning = experiment(model).tuning()
+  expect peak_sensitivity(model, tuning.cautious) > 1.39
+  expect peak_sensitivity(model, tuning.brisk) > 1.75
+}
+
 test "those limits hold for nearly all of a grid of 96 processes, and the rest come close" {
   var cautious = List<F64>(), brisk = List<F64>()
   for delay in [0.2, 0.6, 2.0] {
