@@ -55,6 +55,7 @@ pub type Tuner {
   claim if @is_running() and @times is some(times) {
     times.latest - times.first < @settings.time_limit
   }
+
   // Each reading that's measured is at least a microsecond after the last, so no count can
   // overflow.
   claim if @stage is :measuring_noise(meter) {
@@ -66,14 +67,18 @@ pub type Tuner {
       and @history.completed <= @elapsed().micros()
   }
   claim @elapsed() >= 0s
-  claim @history.latest.size <= @settings.required_cycles
+
   // An experiment goes on only while its cycles don't support gains.
+  claim @history.latest.size <= @settings.required_cycles
   claim if @stage is :swinging(swing) { @history.obstacle(@settings, swing.noise) is not none }
   claim if @stage is :measuring_noise(_) { @history.completed == 0 }
+
   // Cycle 1 runs from the first flip to the third, cycle 2 from there to the fifth, and so on.
   claim every cycle in @history.latest { cycle.lies_between(@flips) }
   claim if @stage is :measuring_noise(_) { @flips.is_empty() }
   claim if @stage is :swinging(swing) { swing.accounts_for(@flips, @history.completed) }
+
+  // Gains come from the latest cycles, and only if those support them.
   claim if @stage is :tuned(found) { identical(found.cycles, @history.latest) }
   claim if @stage is :tuned(found) { are_good_evidence(found.cycles, @settings) }
   claim if @stage is :tuned(found) {
@@ -108,7 +113,7 @@ pub fn Tuner.update(edit self, now: Duration, reading: F64) -> F64 {
 
   spec start = (old self).started() else now
   claim if @is_running() {
-    is_safe and @started() == start and now - start < @settings.time_limit
+    is_safe and @started() == start and @times?.latest == now and now - start < @settings.time_limit
   }
 
   // A safe reading that comes in time ends the experiment only by what it measures.
