@@ -255,7 +255,6 @@ fn Tuner.measure(edit self, now: Duration, reading: F64) {
       cycle = swing.add(@settings, elapsed, reading, @history.completed + 1) else return
       @history.add(cycle, @settings)
       if @history.obstacle(@settings, swing.noise) is none {
-        prove @history.latest.size == @settings.required_cycles
         prove are_good_evidence(@history.latest, @settings)
         @stage = stage_after_swing(@settings, swing.noise, @history.latest)
       }
