@@ -1,6 +1,7 @@
 # Notes
 ## Open questions
 - **Does "any process" include one that runs away by itself, or rings for a long time?** Examples are an inverted pendulum, and a spring with a damping ratio under about 0.25. We assume not. Rules 1 to 5 hold for them, but the gains can be unstable, and their swings can look like an ordinary process's. A trial of the gains would tell, but SPEC.md's experiment is only on and off. A process that just drifts, such as a tank's level, is included.
+- **Is it better to refuse a noisy process, or to offer gains that may ring?** We assume to refuse. Where a sensor's noise wanders, the rule on shapes below turns away many experiments whose gains would have been sound. Even so, rule 6 is only very likely for a noisy process, and not certain.
 - **Which kind of controller are the gains for?** We assume PID, with time in seconds.
 
 ## Rules that must always hold
@@ -21,6 +22,7 @@
 - A cycle is lopsided if the output is high for under 45% or over 55% of it. The outputs are then centered on its mean output, moving at most a quarter of the gap between them, and they close in if the permitted range is in the way. So they may end up more than `step` from the original.
 - A cycle's height is that of the sine wave that best fits it, from peak to peak.
 - Cycles agree if the largest period and height are within `tolerance` of the smallest.
-- Their shapes have to agree too, whatever `tolerance` is. From cycle to cycle, the second to fifth harmonics may scatter by 4% of the height, or by one and a half times what the measured noise explains if that's more.
+- Their shapes have to agree too, whatever `tolerance` is. From cycle to cycle, the second to fifth harmonics may scatter by 4% of the height (2.5% if only two cycles are required), or by one and a half times what the measured noise explains if that's more.
 - A cycle counts only if it has at least 10 readings, is more than four times the noise high, and is at least three of the sensor's steps high. So a simulated pure dead time with no noise is refused as too coarse.
+- `holding_output` is the cycles' mean output, kept within the permitted range.
 - A process that can't be tuned keeps swinging until the time limit. The reason is "no crossing" if the output was still for the last quarter of the swing's time, and otherwise it's what was wrong with the latest cycles.

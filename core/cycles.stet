@@ -24,6 +24,9 @@ const min_height_per_change = 3.0
 // one in 1,000 of the tests' smoothed experiments gets gains that ring badly.
 const max_scatter_per_height = 0.04
 
+// Two cycles look alike by chance far more often than three do.
+const max_scatter_per_height_of_two = 0.025
+
 // Noise that doesn't wander scatters an overtone by 4 times itself, over the square root of the
 // readings in a cycle. The hysteresis has allowed for that noise, so half as much again is let by.
 const max_scatter_per_noise = 6.0
@@ -130,7 +133,8 @@ fn have_same_shape(cycles: [Cycle], noise: F64) -> Bool {
   }
 
   scatter = (squares / (4.0 * (count - 1.0))).sqrt()
-  scatter <= max(max_scatter_per_height, max_scatter_per_noise * noise / height / readings.sqrt())
+  limit = if cycles.size == 2 { max_scatter_per_height_of_two } else { max_scatter_per_height }
+  scatter <= max(limit, max_scatter_per_noise * noise / height / readings.sqrt())
 }
 
 // Every value is compared with the largest, and not with its neighbor, which would let a slow

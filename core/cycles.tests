@@ -53,6 +53,12 @@ test "the cycles' shapes have to agree, to 4% of their height" {
     == :shape_unsettled
 }
 
+test "if only two cycles are required, their shapes have to agree to 2.5%" {
+  settings = Settings { ..oven, required_cycles: 2 }
+  expect obstacle_after([steady, steady, bent(0, 0.14)], settings, noise: 0.0) is none
+  expect obstacle_after([steady, steady, bent(0, 0.15)], settings, noise: 0.0) == :shape_unsettled
+}
+
 test "shapes may differ by more if the measured noise explains it" {
   expect obstacle_after([steady, steady, bent(0, 0.62), steady], noise: 0.3) is none
   expect obstacle_after([steady, steady, bent(0, 0.63), steady], noise: 0.3) == :shape_unsettled

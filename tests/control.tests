@@ -259,13 +259,24 @@ test "noise that wanders isn't mistaken for the swing's shape" {
   _ = is_tuned_soundly(smoothed, lenient, each(659, 3733, 2967, 3972, 3741, 3462))
 }
 
+// The same goes for these, if two cycles are held only to the limit that suits three.
+test "nor is it when only two cycles are required" {
+  settings = Settings { ..lenient, required_cycles: 2 }
+  _ = is_tuned_soundly(smoothed, settings, each(6688, 7024, 6592, 2843))
+}
+
 test "through noise that wanders, many experiments still get gains, and all of those are sound" {
   expect List.filled_by(200, seed => is_tuned_soundly(smoothed, lenient, seed)).count(it => it) > 90
 }
 
 test "a swing that's bent by wandering noise is explained, and the advice works" {
   expect experiment(smoothed, lenient, 659).tuning() fails :timed_out(:shape_unsettled)
-  settings = each(Settings { ..lenient, step: 30.0 }, Settings { ..lenient, min_hysteresis: 0.6 })
+  settings = each(
+    Settings { ..lenient, step: 30.0 },
+    Settings { ..lenient, min_hysteresis: 0.6 },
+    Settings { ..lenient, noise_time: 170 * tick },
+  )
+
   expect is_tuned_soundly(smoothed, settings, each(0..20))
 }
 
