@@ -3,7 +3,6 @@
 // A cycle's period isn't known until it ends, so its readings have to be kept. They're merged into
 // segments that grow with the time so far, so that a cycle of any length has only a few thousand.
 
-import arrays
 import math { tau }
 
 // A segment of several readings never covers more than 1/resolution of the cycle.
@@ -82,5 +81,6 @@ pub fn Wave.harmonics(self) -> [Harmonic; 5] {
     }
   }
 
-  arrays.map(totals, total => total * 4.0 / seconds)
+  for edit total in totals { total = total * 4.0 / seconds }
+  totals
 }
