@@ -2,6 +2,14 @@
 import autotune { Range, Settings, Tuner }
 import random
 
+// How the sensor is read. The numbers are the ticks from one measurement to the next.
+pub type Sampling =
+  | every_tick
+  // It's read at every tick, and repeats its last measurement.
+  | held(Int)
+  // It's read five times within one tick, and then left alone.
+  | bursts(Int)
+
 // A dead time and then a chain of lags, all in seconds. It rests with an output of `rest_output`
 // and a reading of 0.
 pub data Model {
@@ -16,6 +24,7 @@ pub data Model {
   smoothing: F64 = 0.0,
   // The sensor rounds to a multiple of this.
   sensor_step: F64? = none,
+  sampling: Sampling = :every_tick,
   // The damping ratio of a mass on a spring after the lags, which rings at one radian a second.
   damping: F64? = none,
 }
@@ -97,19 +106,35 @@ pub fn Process.apply(edit self, output: F64) {
 // Runs an experiment to its end, and checks every output on the way.
 pub fn experiment(model: Model, settings: Settings = at_rest, seed: u16 = 1) -> Tuner {
   var tuner = Tuner.new(settings), process = Process.new(model, settings.original_output, seed)
-  var now = 0s
+  var ticks = 0, measured = 0.0
   while tuner.is_running() {
-    output = tuner.update(now, process.reading())
-    expect settings.permitted_outputs.low <= output <= settings.permitted_outputs.high
-    expect if tuner.is_running() {
-      now < settings.time_limit
-    } else {
-      output == settings.original_output
+    now = ticks * tick
+    match model.sampling {
+      :every_tick => feed(edit tuner, now, process.reading())
+      :held(interval) => {
+        if ticks % interval == 0 { measured = process.reading() }
+        feed(edit tuner, now, measured)
+      }
+      :bursts(interval) => if ticks % interval == 0 {
+        for index in 0..5 { feed(edit tuner, now + index * 100us, process.reading()) }
+      }
     }
 
-    process.apply(output)
-    now += tick
+    process.apply(tuner.output())
+    ticks += 1
   }
 
   tuner
+}
+
+fn feed(edit tuner: Tuner, now: Duration, reading: F64) {
+  output = tuner.update(now, reading)
+  settings = tuner.settings
+  expect output == tuner.output()
+  expect settings.permitted_outputs.low <= output <= settings.permitted_outputs.high
+  expect if tuner.is_running() {
+    now < settings.time_limit
+  } else {
+    output == settings.original_output
+  }
 }
