@@ -2,7 +2,7 @@
 import autotune { Gains, Settings, Tuning }
 import random
 import ./margins { peak_sensitivity }
-import ./process { Model, Process, at_rest, experiment, tick, tick_seconds }
+import ./process { Model, Process, at_rest, experiment, spread_between, tick, tick_seconds }
 
 const models: List<Model> = [
   Model { delay: 2.0, noise: 0.001 },
@@ -278,10 +278,6 @@ test "a swing that's bent by wandering noise is explained, and the advice works"
   )
 
   expect is_tuned_soundly(smoothed, settings, each(0..20))
-}
-
-fn spread_between(edit rng: random.Rng, low: F64, high: F64) -> F64 {
-  low * (high / low).pow(rng.float())
 }
 
 // The noise runs from a fiftieth of the swing that the process has without it, to twice that swing.

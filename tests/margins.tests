@@ -1,8 +1,9 @@
 // How near a controlled process is to instability, worked out from how it answers sine waves.
 //
 // Every signal changes once a tick, as in process.tests, so the formulas are exact for those
-// processes. control.tests checks them against a simulation.
-import autotune { Gains }
+// processes. control.tests checks them against a simulation. A sensor that measures less often is
+// approximated, by the mean age of its measurements.
+import autotune { Gains, Tuner }
 import math { pi, tau }
 import ./process { Model, tick_seconds }
 
@@ -46,6 +47,10 @@ fn through_process(model: Model, frequency: F64) -> Complex {
     factor = factor / (rate * rate + (one + rate * (2.0 * damping)) * delayed(frequency))
   }
 
+  if model.sampling is :held(interval) | :bursts(interval) {
+    factor = factor * delayed(frequency, interval / 2)
+  }
+
   if model.integrates { factor / rate } else { factor }
 }
 
@@ -75,4 +80,10 @@ pub fn peak_sensitivity(model: Model, gains: Gains) -> F64 {
 
   // Nyquist's criterion: a stable loop ends with no turns left over.
   if angle.abs() < pi / 2.0 { peak } else { F64.infinity() }
+}
+
+// The larger of the two choices' peak sensitivities, or none if there are no gains.
+pub fn worst_peak(model: Model, tuner: Tuner) -> F64? {
+  tuning = tuner.tuning() catch _ { return none }
+  max(peak_sensitivity(model, tuning.cautious), peak_sensitivity(model, tuning.brisk))
 }

@@ -35,6 +35,19 @@ pub fn Model.delay_ticks(self) -> Int {
   ticks
 }
 
+pub fn spread_between(edit rng: random.Rng, low: F64, high: F64) -> F64 {
+  low * (high / low).pow(rng.float())
+}
+
+// An ordinary process with a perfect sensor.
+pub fn draw_model(edit rng: random.Rng) -> Model {
+  Model {
+    delay: spread_between(edit rng, 0.05, 3.0),
+    lags: [spread_between(edit rng, 0.1, 20.0), spread_between(edit rng, 0.02, 8.0)],
+    integrates: rng.chance(0.25),
+  }
+}
+
 pub const tick = 20ms
 pub const tick_seconds = tick.float_seconds()
 
