@@ -18,6 +18,9 @@ const min_height_per_noise = 4.0
 // of a step or two, whatever its real height and shape.
 const min_height_per_change = 3.0
 
+// A sensor that seldom measures turns any swing into a few flat steps, however often it's read.
+const min_changes = 8
+
 // The gains depend on the swing's shape. A sensor that smooths its readings has noise that wanders,
 // which looks small when it's measured and yet bends each cycle out of shape. Unlike the true shape
 // it doesn't repeat, so the overtones have to stay within this share of the height. At 0.05, about
@@ -48,6 +51,8 @@ pub data Cycle {
   // The sine waves at two to five times the frequency, which give the swing its shape.
   overtones: [Harmonic; 4],
   readings: Int,
+  // How many times the reading changed. Changes within 1/64 of the period count as one.
+  changes: Int,
   // The least that the reading changed by. For a sensor that reads in steps, that's one step.
   finest_change: F64,
 }
@@ -60,7 +65,9 @@ pub fn Cycle.mean_output(self) -> F64 { @outputs.high * @duty() + @outputs.low *
 
 pub fn Cycle.is_measurable(self) -> Bool { @readings >= min_readings }
 
-fn Cycle.is_resolved(self) -> Bool { @height >= min_height_per_change * @finest_change }
+fn Cycle.is_resolved(self) -> Bool {
+  @changes >= min_changes and @height >= min_height_per_change * @finest_change
+}
 
 fn Cycle.is_balanced(self) -> Bool { balanced_duty.has(@duty()) }
 
@@ -153,6 +160,7 @@ pub spec fn support_gains(cycles: [Cycle], tolerance: F64, noise: F64) -> Bool {
   limit = 1.0 + tolerance
   (every cycle in cycles {
     cycle.readings >= 10
+      and cycle.changes >= 8
       and cycle.height > 4.0 * noise
       and cycle.height >= 3.0 * cycle.finest_change
       and 0.45 <= F64(cycle.high_time.micros()) / F64(cycle.period.micros()) <= 0.55

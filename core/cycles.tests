@@ -67,6 +67,7 @@ test "shapes may differ by more if the measured noise explains it" {
 test "a cycle that only just meets a limit counts" {
   cycle = each(
     Cycle { ..steady, readings: 10 },
+    Cycle { ..steady, changes: 8 },
     Cycle { ..steady, height: 0.41 },
     Cycle { ..steady, height: 1.5, finest_change: 0.5 },
   )
@@ -76,6 +77,7 @@ test "a cycle that only just meets a limit counts" {
 test "one cycle that can't be trusted is enough, wherever it comes" {
   (flawed, obstacle) = each(
     (Cycle { ..steady, readings: 9 }, Obstacle.too_fast),
+    (Cycle { ..steady, changes: 7 }, Obstacle.too_coarse),
     (Cycle { ..steady, height: 0.4 }, Obstacle.lost_in_noise),
     (Cycle { ..steady, finest_change: 0.67 }, Obstacle.too_coarse),
     (Cycle { ..steady, high_time: 44s }, Obstacle.lopsided),

@@ -47,7 +47,7 @@ table advice_for(obstacle: Obstacle) -> Str {
   :too_few_cycles   => "allow more time"
   :too_fast         => "read more often, or raise min_hysteresis"
   :lost_in_noise    => "use a larger step, or raise min_hysteresis"
-  :too_coarse       => "set min_hysteresis to two of them"
+  :too_coarse       => "set min_hysteresis to two of them, or have the sensor measure more often"
   :lopsided         => "allow more time, or choose a target that's easier to hold"
   :shape_unsettled  => "remove disturbances, or raise step or min_hysteresis"
   :period_unsettled => "remove disturbances, read more often, or raise step or tolerance"

@@ -23,5 +23,6 @@ pub const steady = Cycle {
   third_harmonic: 0.1,
   overtones: [Harmonic {}, Harmonic { sine: 0.1 }, Harmonic {}, Harmonic {}],
   readings: 100,
+  changes: 50,
   finest_change: 0.01,
 }

@@ -80,6 +80,7 @@ pub fn Swing.add(
     third_harmonic: third.height(),
     overtones: [second, third, fourth, fifth],
     readings: open.wave.readings,
+    changes: open.wave.changes(),
     finest_change: open.wave.finest_change,
   }
 

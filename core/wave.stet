@@ -8,8 +8,11 @@ import math { tau }
 // A segment of several readings never covers more than 1/resolution of the cycle.
 const resolution = 128
 
+// Changes within 1/change_resolution of the cycle show no more of its shape than one does.
+const change_resolution = 64
+
 // Times are counted from the start of the cycle. The area is the value's integral over seconds.
-type Segment { start: Duration, end: Duration, area: F64 }
+type Segment { start: Duration, end: Duration, area: F64, has_change: Bool }
 
 pub type Wave {
   segments: List<Segment> = [],
@@ -33,16 +36,32 @@ pub fn Wave.add(edit self, time: Duration, value: F64) {
   start = @length()
   area = value * (time - start).float_seconds()
   @readings += 1
-  if replace(edit @last_value, value) is some(previous) and value != previous {
+  previous = replace(edit @last_value, value) else value
+  has_change = value != previous
+  if has_change {
     @finest_change = min(@finest_change, (value - previous).abs())
   }
 
   if edit @segments.last() is some(last) and time - last.start <= time / resolution {
     last.end = time
     last.area += area
+    last.has_change = last.has_change or has_change
   } else {
-    @segments.push(Segment { start, end: time, area })
+    @segments.push(Segment { start, end: time, area, has_change })
   }
+}
+
+// How many times the value changed. A burst of changes counts as one.
+pub fn Wave.changes(self) -> Int {
+  var count = 0, counted_until = 0s
+  for segment in @segments {
+    if segment.has_change and segment.end - counted_until > @length() / change_resolution {
+      count += 1
+      counted_until = segment.end
+    }
+  }
+
+  count
 }
 
 // A sine wave, as the peak-to-peak heights of a sine and a cosine that add up to it.

@@ -50,3 +50,13 @@ test "a million readings take little memory" {
   for tick in 1..=1_000_000 { wave.add(tick * 1ms, 1.0) }
   expect wave.readings == 1_000_000 and wave.segments.size < 1500
 }
+
+test "a repeated value isn't a change, and a burst of changes is just one" {
+  var held = Wave.new(), bursts = Wave.new()
+  for tick in 1..=1000 {
+    held.add(tick * 1ms, F64(tick / 100))
+    if tick % 100 < 5 { bursts.add(tick * 1ms, F64(tick)) }
+  }
+
+  expect held.changes() == 10 and bursts.changes() == 10
+}

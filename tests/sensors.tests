@@ -28,5 +28,7 @@ test "however seldom a sensor measures, any gains that are offered are sound" {
   }
 
   expect peaks.count(peak => peak >= 3.0) == 0
-  expect peaks.size > 80
+
+  // About a third of these sensors measure eight times in a cycle.
+  expect peaks.size > 70
 }
