@@ -135,6 +135,13 @@ test "both choices hold a process that overshoots by itself" {
   expect settles(errors_after_load(model, tuning, each(tuning.cautious, tuning.brisk)))
 }
 
+const boiler = Model { delay: 2.0, lags: [0.2], lead: -3.5, integrates: true }
+
+test "both choices hold a process that first moves the wrong way" {
+  tuning = experiment(boiler).tuning()
+  expect settles(errors_after_load(boiler, tuning, each(tuning.cautious, tuning.brisk)))
+}
+
 // A time from 0.02 to 23 seconds, on a logarithmic scale.
 type Scale = Int where 0 <= it <= 21
 type Offset = Int where -8 <= it <= 8

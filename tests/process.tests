@@ -16,6 +16,9 @@ pub data Model {
   delay: F64 = 0.0,
   lags: List<F64> = [],
   gain: F64 = 1.0,
+  // This many seconds of the rate of change are added after the lags. If it's negative, the reading
+  // first moves the wrong way, as a boiler's level does when cold water comes in.
+  lead: F64 = 0.0,
   // Like a tank's level, the reading keeps moving unless the output is exactly at rest.
   integrates: Bool = false,
   rest_output: F64 = 50.0,
@@ -64,6 +67,7 @@ pub type Process {
   model: Model,
   in_transit: Deque<F64>,
   stages: List<F64>,
+  last_lagged: F64,
   position: F64,
   speed: F64 = 0.0,
   rng: random.Rng,
@@ -83,6 +87,7 @@ pub fn Process.new(model: Model, output: F64, seed: u16 = 1) -> Process {
     model,
     in_transit,
     stages: model.lags.map(_ => drive),
+    last_lagged: drive,
     position: drive,
     rng: random.new(seed),
     value,
@@ -106,6 +111,9 @@ pub fn Process.apply(edit self, output: F64) {
     @stages[index] += (signal - @stages[index]) * tick_seconds / (lag + tick_seconds)
     signal = @stages[index]
   }
+
+  change = signal - replace(edit @last_lagged, signal)
+  signal += @model.lead * change / tick_seconds
 
   if @model.damping is some(damping) {
     @speed += (signal - @position - 2.0 * damping * @speed) * tick_seconds
