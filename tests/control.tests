@@ -1,8 +1,10 @@
 // Tunes simulated processes, and then controls them with the gains that were offered.
 import autotune { Gains, Settings, Tuning }
 import random
-import ./margins { peak_sensitivity }
-import ./process { Model, Process, at_rest, experiment, spread_between, tick, tick_seconds }
+import ./margins { peak_sensitivity, worst_peak }
+import ./process {
+  Model, Process, at_rest, draw_model, experiment, spread_between, tick, tick_seconds,
+}
 
 const models: List<Model> = [
   Model { delay: 2.0, noise: 0.001 },
@@ -140,6 +142,19 @@ const boiler = Model { delay: 2.0, lags: [0.2], lead: -3.5, integrates: true }
 test "both choices hold a process that first moves the wrong way" {
   tuning = experiment(boiler).tuning()
   expect settles(errors_after_load(boiler, tuning, each(tuning.cautious, tuning.brisk)))
+}
+
+test "whichever way a process first jumps, it gets gains, and they're sound" {
+  direction = each(-1.0, 1.0)
+  var rng = random.new(1), peaks = List<F64>()
+  for _ in 0..200 {
+    lead = direction * spread_between(edit rng, 0.05, 10.0)
+    model = Model { ..draw_model(edit rng), lead }
+    if worst_peak(model, experiment(model)) is some(peak) { peaks.push(peak) }
+  }
+
+  expect peaks.count(peak => peak >= 3.0) == 0
+  expect peaks.size > 180
 }
 
 // A time from 0.02 to 23 seconds, on a logarithmic scale.
