@@ -34,6 +34,10 @@ const max_scatter_per_height_of_two = 0.025
 // readings in a cycle. The hysteresis has allowed for that noise, so half as much again is let by.
 const max_scatter_per_noise = 6.0
 
+// Lags make a swing peak late, which gives its `corners` a cosine from 0 to 0.41. This leaves some
+// room for noise.
+const lean_of_lags = Range { low: -0.1, high: 0.5 }
+
 // One swing there and back, from a flip of the output to the next flip in the same direction.
 pub data Cycle {
   // The experiment's first cycle is number 1.
@@ -48,6 +52,8 @@ pub data Cycle {
   height: F64,
   // The same at three times the frequency, which is larger the sharper the swing's corners are.
   third_harmonic: F64,
+  // The sine wave whose height is `height`, with its phase.
+  fundamental: Harmonic,
   // The sine waves at two to five times the frequency, which give the swing its shape.
   overtones: [Harmonic; 4],
   readings: Int,
@@ -74,6 +80,18 @@ fn Cycle.is_balanced(self) -> Bool { balanced_duty.has(@duty()) }
 // Unlike `not is_balanced()`, this is false for a NaN, so no correction is ever made from one.
 pub fn Cycle.is_lopsided(self) -> Bool {
   @duty() < balanced_duty.low or @duty() > balanced_duty.high
+}
+
+// The third harmonic as a share of a square wave's, timed from where the fundamental rises through
+// 0. Its sine is 1 for a square wave and -1/3 for a triangle, and both have a cosine of 0.
+fn Cycle.corners(self) -> Harmonic {
+  @overtones[1].advanced(-3.0 * @fundamental.phase()) / @height * 3.0
+}
+
+// Whether the swing has teeth or spikes, which no dead time and lags could give it.
+pub fn Cycle.is_jagged(self) -> Bool {
+  corners = @corners()
+  corners.sine < -1.0 / 3.0 or not lean_of_lags.has(corners.cosine)
 }
 
 // Whether the cycle starts at the flip that its number says, and ends two flips later.

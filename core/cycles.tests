@@ -91,3 +91,20 @@ test "one cycle that can't be trusted is enough, wherever it comes" {
 expect Cycle { ..steady, high_time: each(45s, 55s) }.is_balanced()
 expect Cycle { ..steady, period: 400ms, high_time: each(180ms, 220ms) }.is_balanced()
 expect Cycle { ..steady, high_time: 25s }.mean_output() == 35.0
+
+test "teeth and spikes are jagged, and a lag's swing isn't, wherever the cycle starts" {
+  (sine, cosine, is_jagged) = each(
+    (1.0, 0.0, false),    // A square.
+    (0.2, 0.4, false),    // A dead time and a lag.
+    (-0.33, 0.0, false),  // A triangle.
+    (0.2, -0.4, true),    // Teeth that peak early.
+    (0.4, 0.8, true),     // Teeth that peak late.
+    (-1.0, 0.0, true),    // Spikes.
+  )
+
+  angle = each(0.0, 0.5, -2.0, 3.0)
+  var cycle = Cycle { ..steady, height: 3.0, fundamental: Harmonic { sine: 3.0 }.advanced(angle) }
+  cycle.overtones[1] = Harmonic { sine, cosine }.advanced(3.0 * angle)
+  expect cycle.fundamental.phase().is_near(angle, 1e-12)
+  expect cycle.is_jagged() == is_jagged
+}

@@ -2,7 +2,7 @@
 //
 // The classic rules, such as Ziegler and Nichols's, use only a swing's period and height, and each
 // of them makes some ordinary processes ring or go unstable. A swing's shape tells those processes
-// apart, so there's a recipe for each of four shapes, and a swing gets a blend of the nearest two.
+// apart, so there's a recipe for each of five shapes, and a swing gets a blend of the nearest two.
 
 // With `error = target - reading` and time in seconds, the output is
 // `kp * error + ki * (the error's integral) + kd * (the error's rate of change)`.
@@ -22,12 +22,14 @@ pub data Response {
   gain: F64,
   // The share of that gain that's left at three times the frequency.
   sharpness: F64,
+  // Whether any sharpness comes from teeth or spikes, and not from a flat top.
+  is_jagged: Bool = false,
 }
 
 // kp, ki and kd for a response whose gain is 1 and whose period is 1 second.
 type Recipe = (F64, F64, F64)
 
-// The recipes were fitted to 42 processes, from almost pure dead time to almost a double
+// The first four recipes were fitted to 42 processes, from almost pure dead time to almost a double
 // integrator. They give about the most integral action that keeps the loop's peak sensitivity under
 // 1.5 when cautious, and under 2 when brisk, on nearly all of them. tests/control.tests measures
 // that, so it can judge a new recipe. The rows go by sharpness.
@@ -40,6 +42,9 @@ table Shape | sharpness: F64 | cautious: Recipe    | brisk: Recipe {
   triangle  | 1.0 / 3.0      | (0.29, 0.25, 0.022) | (0.44, 0.75, 0.047)
   // Mostly dead time, as on a conveyor belt.
   square    | 0.9            | (0.16, 1.0, 0.0)    | (0.21, 1.5, 0.0)
+  // A process that first moves the wrong way, such as a boiler's level, or overshoots at once. It
+  // may still be drifting long after its first jump, so this row has little integral action.
+  jagged    | 0.9            | (0.14, 0.1, 0.0)    | (0.21, 0.2, 0.0)
 }
 
 const filter_times_per_period = 60
@@ -49,8 +54,10 @@ pub fn Response.cautious_gains(self) -> Gains { @blend(shape => shape.cautious) 
 pub fn Response.brisk_gains(self) -> Gains { @blend(shape => shape.brisk) }
 
 fn Response.blend(self, recipe_of: fn(Shape) -> Recipe) -> Gains {
-  upper = Shape.all.first_where(shape => shape.sharpness > @sharpness) else Shape.square
-  lower = Shape.all.last_where(shape => shape.sharpness <= @sharpness) else Shape.sine
+  sharpest = if @is_jagged { Shape.jagged } else { Shape.square }
+  shapes = [Shape.sine, Shape.parabola, Shape.triangle, sharpest]
+  upper = shapes.first_where(shape => shape.sharpness > @sharpness) else sharpest
+  lower = shapes.last_where(shape => shape.sharpness <= @sharpness) else Shape.sine
 
   // Beyond either end of the table, those are the same shape.
   share = if upper == lower {

@@ -1,18 +1,24 @@
 // tests/control.tests judges the recipes. These check how they're blended and scaled.
 
-fn brisk_at(sharpness: F64) -> Recipe {
-  Gains { kp, ki, kd, .. } = Response { period: 1s, gain: 1.0, sharpness }.brisk_gains()
+fn brisk_at(sharpness: F64, is_jagged: Bool = false) -> Recipe {
+  Gains { kp, ki, kd, .. } = Response { period: 1s, gain: 1.0, sharpness, is_jagged }.brisk_gains()
   (kp, ki, kd)
 }
 
 test "a swing with one of the table's shapes gets that shape's recipe" {
   shape = each(Shape.all)
-  expect brisk_at(shape.sharpness) == shape.brisk
+  expect brisk_at(shape.sharpness, shape == :jagged) == shape.brisk
 }
 
 test "a swing beyond either end of the table gets the recipe at that end" {
   expect brisk_at(each(0.0, 0.03)) == Shape.sine.brisk
   expect brisk_at(each(1.0, 50.0)) == Shape.square.brisk
+}
+
+test "being jagged matters only to a swing that's sharper than a triangle" {
+  sharpness = each(0.0, 0.1, 0.33)
+  expect brisk_at(sharpness, is_jagged: true) == brisk_at(sharpness)
+  expect brisk_at(50.0, is_jagged: true) == Shape.jagged.brisk
 }
 
 test "a swing between two shapes gets more of the nearer one's recipe" {

@@ -21,6 +21,7 @@ pub const steady = Cycle {
   outputs: Range { low: 30.0, high: 50.0 },
   height: 2.0,
   third_harmonic: 0.1,
+  fundamental: Harmonic { sine: 2.0 },
   overtones: [Harmonic {}, Harmonic { sine: 0.1 }, Harmonic {}, Harmonic {}],
   readings: 100,
   changes: 50,

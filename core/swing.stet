@@ -78,6 +78,7 @@ pub fn Swing.add(
     outputs: @relay.levels,
     height: first.height(),
     third_harmonic: third.height(),
+    fundamental: first,
     overtones: [second, third, fourth, fifth],
     readings: open.wave.readings,
     changes: open.wave.changes(),

@@ -47,7 +47,13 @@ pub fn tuning_from(cycles: [Cycle], noise: F64, settings: Settings) -> Tuning fa
 
   gain = mean(cycles, cycle => gain_at(cycle, 1.0, cycle.height))
   third_gain = mean(cycles, cycle => gain_at(cycle, 3.0, cycle.third_harmonic))
-  response = Response { period, gain: effect.sign * gain, sharpness: third_gain / gain }
+  response = Response {
+    period,
+    gain: effect.sign * gain,
+    sharpness: third_gain / gain,
+    is_jagged: cycles.any(cycle => cycle.is_jagged()),
+  }
+
   cautious = response.cautious_gains()
   brisk = response.brisk_gains()
   if not (is_usable(cautious, effect) and is_usable(brisk, effect)) { fail :out_of_scale }
@@ -100,6 +106,7 @@ pub spec fn Tuning.follows_from_its_cycles(self, settings: Settings) -> Bool {
     period: @period,
     gain: settings.effect.sign * gain,
     sharpness: third_gain / gain,
+    is_jagged: @cycles.any(cycle => cycle.is_jagged()),
   }
 
   identical(@height, @cycles.sum(cycle => cycle.height / count))

@@ -71,6 +71,11 @@ pub Harmonic is vector
 
 pub fn Harmonic.height(self) -> F64 { @sine.hypot(@cosine) }
 
+// How far it's ahead of a plain sine, in radians.
+pub fn Harmonic.phase(self) -> F64 { @cosine.atan2(@sine) }
+
+pub fn Harmonic.advanced(self, angle: F64) -> Harmonic { @turned(at_angle(-angle)) }
+
 fn at_angle(angle: F64) -> Harmonic { Harmonic { sine: angle.sin(), cosine: angle.cos() } }
 
 // Adds two angles, which is much cheaper than working out a new sine and cosine.
