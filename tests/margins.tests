@@ -43,7 +43,7 @@ fn through_process(model: Model, frequency: F64) -> Complex {
   // An output first shows in the next tick's reading.
   var factor = delayed(frequency, model.delay_ticks() + 1) * model.gain
   for lag in model.lags { factor = factor / (one + rate * lag) }
-  factor = factor * (one + rate * model.lead)
+  factor = factor * (one + rate * model.lead) / (one + rate * model.filter)
   if model.damping is some(damping) {
     factor = factor / (rate * rate + (one + rate * (2.0 * damping)) * delayed(frequency))
   }

@@ -27,6 +27,9 @@ pub data Model {
   smoothing: F64 = 0.0,
   // The sensor rounds to a multiple of this.
   sensor_step: F64? = none,
+  // After that rounding, the reading is filtered over this many seconds, and then jitters.
+  filter: F64 = 0.0,
+  jitter: F64 = 0.0,
   sampling: Sampling = :every_tick,
   // The damping ratio of a mass on a spring after the lags, which rings at one radian a second.
   damping: F64? = none,
@@ -73,6 +76,7 @@ pub type Process {
   rng: random.Rng,
   // The latest reading's noise, in standard deviations.
   wander: F64? = none,
+  filtered: F64? = none,
   // What a perfect sensor would read.
   pub readonly value: F64,
 }
@@ -100,7 +104,11 @@ pub fn Process.reading(edit self) -> F64 {
   wander = @wander.map(last => kept * last + (1.0 - kept * kept).sqrt() * fresh) else fresh
   @wander = wander
   noisy = @value + @model.noise * wander
-  if @model.sensor_step is some(step) { (noisy / step).round() * step } else { noisy }
+  rounded = if @model.sensor_step is some(step) { (noisy / step).round() * step } else { noisy }
+  behind = ((@filtered else rounded) - rounded) * @model.filter / (@model.filter + tick_seconds)
+  filtered = rounded + behind
+  @filtered = filtered
+  if @model.jitter > 0.0 { filtered + @model.jitter * @rng.normal() } else { filtered }
 }
 
 // Runs for one tick.
