@@ -2,7 +2,7 @@
 import autotune { Settings }
 import random
 import ./margins { worst_peak }
-import ./process { Model, Sampling, at_rest, draw_model, experiment, tick }
+import ./process { Model, Sampling, at_rest, draw_model, experiment, spread_between, tick }
 
 // It measures only four times in each cycle, so its rounded swing looks square.
 const slowly_measured = Model { delay: 0.1, lags: [2.0, 8.0], noise: 0.001, sampling: :held(100) }
@@ -41,4 +41,31 @@ const between_steps = Settings { ..at_rest, target: 1.0 }
 test "a filter or a jitter doesn't get a coarse sensor false gains" {
   model = each(Model { ..coarse_tank, filter: 0.02 }, Model { ..coarse_tank, jitter: 0.001 })
   expect (worst_peak(model, experiment(model, between_steps)) else 0.0) < 3.0
+}
+
+test "however coarse a sensor is, and however its steps are hidden, any gains are stable" {
+  is_filtered = each(true, false)
+  var rng = random.new(1), peaks = List<F64>()
+  for seed in 0..200 {
+    perfect = draw_model(edit rng)
+    step = min(experiment(perfect).tuning().height * spread_between(edit rng, 0.1, 10.0), 100.0)
+    model = Model {
+      ..perfect,
+      sensor_step: step,
+      filter: if is_filtered { spread_between(edit rng, 0.02, 0.2) } else { 0.0 },
+      jitter: if is_filtered { 0.0 } else { step * spread_between(edit rng, 1e-4, 0.1) },
+    }
+
+    settings = Settings {
+      ..at_rest,
+      target: if rng.chance(0.5) { step * rng.float() } else { 0.0 },
+    }
+
+    if worst_peak(model, experiment(model, settings, u16(seed))) is some(peak) { peaks.push(peak) }
+  }
+
+  expect peaks.count(peak => not peak.is_finite()) == 0
+
+  // The steps still blur the swing's height, so a few of these may ring.
+  expect peaks.count(peak => peak >= 3.0) <= 2 and peaks.size > 100
 }
