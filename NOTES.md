@@ -24,6 +24,7 @@
 - Cycles agree if the largest period and height are within `tolerance` of the smallest.
 - Their shapes have to agree too, whatever `tolerance` is. From cycle to cycle, the second to fifth harmonics may scatter by 4% of the height (2.5% if only two cycles are required), or by one and a half times what the measured noise explains if that's more.
 - A cycle counts only if it has at least 10 readings, changes at least 8 times (changes within 1/64 of it count as one), is more than four times the noise high, and is at least three of the sensor's steps high. So a simulated pure dead time with no noise is refused as too coarse.
+- While `min_hysteresis` is 0, a flat-topped swing counts only if the reading started within 0.3 of its height from its mean. Otherwise it can't be told from a sensor that only says two values. So a dead time whose original output is at an end of its range needs a `min_hysteresis`, however small.
 - A swing with teeth or spikes, as from a process that first moves the wrong way, gets much less integral action than a square one.
 - `holding_output` is the cycles' mean output, kept within the permitted range.
 - A process that can't be tuned keeps swinging until the time limit. The reason is "no crossing" if the output was still for the last quarter of the swing's time, and otherwise it's what was wrong with the latest cycles.

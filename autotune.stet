@@ -81,9 +81,7 @@ pub type Tuner {
   // Gains come from the latest cycles, and only if those support them.
   claim if @stage is :tuned(found) { identical(found.cycles, @history.latest) }
   claim if @stage is :tuned(found) { are_good_evidence(found.cycles, @settings) }
-  claim if @stage is :tuned(found) {
-    support_gains(found.cycles, @settings.tolerance, found.noise)
-  }
+  claim if @stage is :tuned(found) { support_gains(found.cycles, @settings, found.noise) }
   claim if @stage is :tuned(found) {
     found.follows_from_its_cycles(@settings) and found.is_safe_to_try(@settings)
   }
@@ -188,9 +186,7 @@ pub fn Tuner.tuning(self) -> Tuning fails Failure {
     not @is_running() and are_good_evidence(result.cycles, @settings)
   }
 
-  claim if succeeds {
-    support_gains(result.cycles, @settings.tolerance, result.noise)
-  }
+  claim if succeeds { support_gains(result.cycles, @settings, result.noise) }
 
   claim if succeeds {
     result.follows_from_its_cycles(@settings) and result.is_safe_to_try(@settings)
@@ -241,7 +237,7 @@ fn Tuner.measure(edit self, now: Duration, reading: F64) {
     :measuring_noise(meter) => {
       meter.add(elapsed, reading)
       if elapsed >= @settings.noise_time and meter.noise() is some(noise) {
-        @stage = stage_after_noise(@settings, noise, elapsed, reading)
+        @stage = stage_after_noise(@settings, noise, meter.mean_reading, elapsed, reading)
       }
     }
     :swinging(swing) => {
@@ -263,10 +259,16 @@ fn Tuner.measure(edit self, now: Duration, reading: F64) {
   }
 }
 
-fn stage_after_noise(settings: Settings, noise: F64, elapsed: Duration, reading: F64) -> Stage {
+fn stage_after_noise(
+  settings: Settings,
+  noise: F64,
+  resting: F64,
+  elapsed: Duration,
+  reading: F64,
+) -> Stage {
   hysteresis = hysteresis_for(settings, noise)
   if not settings.has_room_for(hysteresis) { return :failed(:too_noisy(noise)) }
-  :swinging(Swing.new(Relay.new(settings, hysteresis, reading), noise, elapsed))
+  :swinging(Swing.new(Relay.new(settings, hysteresis, reading), noise, resting, elapsed))
 }
 
 fn stage_after_swing(settings: Settings, noise: F64, agreeing: [Cycle]) -> Stage {

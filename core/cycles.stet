@@ -38,6 +38,10 @@ const max_scatter_per_noise = 6.0
 // room for noise.
 const lean_of_lags = Range { low: -0.1, high: 0.5 }
 
+// A square wave's top and bottom are 0.39 of its height from its mean. A reading has to be well
+// inside that to show that the sensor has a value between them.
+const max_shift_per_height = 0.3
+
 // One swing there and back, from a flip of the output to the next flip in the same direction.
 pub data Cycle {
   // The experiment's first cycle is number 1.
@@ -56,6 +60,8 @@ pub data Cycle {
   fundamental: Harmonic,
   // The sine waves at two to five times the frequency, which give the swing its shape.
   overtones: [Harmonic; 4],
+  // The cycle's mean reading, less the mean from before the output first moved.
+  shift: F64,
   readings: Int,
   // How many times the reading changed. Changes within 1/64 of the period count as one.
   changes: Int,
@@ -94,6 +100,12 @@ pub fn Cycle.is_jagged(self) -> Bool {
   corners.sine < -1.0 / 3.0 or not lean_of_lags.has(corners.cosine)
 }
 
+// A sensor that only ever says two values gives any process a flat-topped swing, like a dead
+// time's, and a filter or a little jitter hides its steps. But it can't have rested between them.
+fn Cycle.may_be_two_valued(self) -> Bool {
+  @corners().sine > 1.0 / 3.0 and @shift.abs() > max_shift_per_height * @height
+}
+
 // Whether the cycle starts at the flip that its number says, and ends two flips later.
 pub spec fn Cycle.lies_between(self, flips: [Duration]) -> Bool {
   first = 2 * (@number - 1)
@@ -124,14 +136,18 @@ pub fn History.add(edit self, cycle: Cycle, settings: Settings) {
 // Returns none if the latest cycles support gains.
 pub fn History.obstacle(self, settings: Settings, noise: F64) -> Obstacle? {
   claim (result is none)
-    == (@latest.size >= settings.required_cycles
-      and support_gains(@latest, settings.tolerance, noise))
+    == (@latest.size >= settings.required_cycles and support_gains(@latest, settings, noise))
 
   if @latest.size < settings.required_cycles { return :too_few_cycles }
   if not @latest.all(cycle => cycle.is_measurable()) { return :too_fast }
   if not @latest.all(cycle => cycle.height > min_height_per_noise * noise) { return :lost_in_noise }
   if not @latest.all(cycle => cycle.is_resolved()) { return :too_coarse }
   if not @latest.all(cycle => cycle.is_balanced()) { return :lopsided }
+
+  // A caller who sets `min_hysteresis` has allowed for the sensor's steps.
+  if settings.min_hysteresis == 0.0 and @latest.any(cycle => cycle.may_be_two_valued()) {
+    return :two_valued
+  }
 
   // Noise that bends the shape unsettles the period and height too, and no tolerance would cure it.
   if not have_same_shape(@latest, noise) { return :shape_unsettled }
@@ -174,13 +190,14 @@ fn agree(values: [F64], tolerance: F64) -> Bool {
 }
 
 // Every cycle counts and isn't lopsided, and they all agree. The numbers are those in NOTES.md.
-pub spec fn support_gains(cycles: [Cycle], tolerance: F64, noise: F64) -> Bool {
-  limit = 1.0 + tolerance
+pub spec fn support_gains(cycles: [Cycle], settings: Settings, noise: F64) -> Bool {
+  limit = 1.0 + settings.tolerance
   (every cycle in cycles {
     cycle.readings >= 10
       and cycle.changes >= 8
       and cycle.height > 4.0 * noise
       and cycle.height >= 3.0 * cycle.finest_change
+      and (settings.min_hysteresis != 0.0 or not cycle.may_be_two_valued())
       and 0.45 <= F64(cycle.high_time.micros()) / F64(cycle.period.micros()) <= 0.55
   })
     and have_same_shape(cycles, noise)

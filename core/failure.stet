@@ -36,6 +36,7 @@ pub table Obstacle | symptom: Str {
   lost_in_noise    | "the swing was too small to tell from noise"
   too_coarse       | "the swing covered too few of the sensor's steps"
   lopsided         | "the swing was still lopsided"
+  two_valued       | "the reading only moved between two values"
   shape_unsettled  | "the swing's shape kept changing"
   period_unsettled | "the period hadn't settled"
   height_unsettled | "the height hadn't settled"
@@ -49,6 +50,7 @@ table advice_for(obstacle: Obstacle) -> Str {
   :lost_in_noise    => "use a larger step, or raise min_hysteresis"
   :too_coarse       => "set min_hysteresis to two of them, or have the sensor measure more often"
   :lopsided         => "allow more time, or choose a target that's easier to hold"
+  :two_valued       => "set min_hysteresis to two of the sensor's steps, however small they are"
   :shape_unsettled  => "remove disturbances, or raise step or min_hysteresis"
   :period_unsettled => "remove disturbances, read more often, or raise step or tolerance"
   :height_unsettled => "remove disturbances, allow more time, or raise step or tolerance"

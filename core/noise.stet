@@ -10,7 +10,7 @@ const min_readings = 20
 pub type NoiseMeter {
   pub readonly count: Int = 0,
   mean_time: F64 = 0.0,
-  mean_reading: F64 = 0.0,
+  pub readonly mean_reading: F64 = 0.0,
   time_squares: F64 = 0.0,
   reading_squares: F64 = 0.0,
   products: F64 = 0.0,

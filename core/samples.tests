@@ -23,6 +23,7 @@ pub const steady = Cycle {
   third_harmonic: 0.1,
   fundamental: Harmonic { sine: 2.0 },
   overtones: [Harmonic {}, Harmonic { sine: 0.1 }, Harmonic {}, Harmonic {}],
+  shift: 0.0,
   readings: 100,
   changes: 50,
   finest_change: 0.01,

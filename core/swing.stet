@@ -12,13 +12,15 @@ type OpenCycle { start: Duration, first_half: Duration? = none, wave: Wave = Wav
 pub type Swing {
   pub readonly relay: Relay,
   pub readonly noise: F64,
+  // The mean reading before the output first moved.
+  resting: F64,
   start: Duration,
   // This is none until the first flip, since the approach to the target isn't part of any cycle.
   open: OpenCycle? = none,
 }
 
-pub fn Swing.new(relay: Relay, noise: F64, start: Duration) -> Swing {
-  Swing { relay, noise, start }
+pub fn Swing.new(relay: Relay, noise: F64, resting: F64, start: Duration) -> Swing {
+  Swing { relay, noise, resting, start }
 }
 
 // Whether the latest reading came at `time` or before.
@@ -80,6 +82,7 @@ pub fn Swing.add(
     third_harmonic: third.height(),
     fundamental: first,
     overtones: [second, third, fourth, fifth],
+    shift: open.wave.mean() + (settings.target - @resting),
     readings: open.wave.readings,
     changes: open.wave.changes(),
     finest_change: open.wave.finest_change,

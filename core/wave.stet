@@ -51,6 +51,10 @@ pub fn Wave.add(edit self, time: Duration, value: F64) {
   }
 }
 
+pub fn Wave.mean(self) -> F64 {
+  @segments.sum(segment => segment.area) / @length().float_seconds()
+}
+
 // How many times the value changed. A burst of changes counts as one.
 pub fn Wave.changes(self) -> Int {
   var count = 0, counted_until = 0s

@@ -214,10 +214,21 @@ test "the cycles are those between the flips that the caller saw, after the firs
     )
     expect cycle.finest_change.is_near(changes.filter(change => change > 0.0).min() else 0.0, 1e-9)
 
+    area = List
+      .filled_by(
+        samples.size - 1,
+        at => samples[at + 1].reading * (samples[at + 1].time - samples[at].time).float_seconds(),
+      )
+      .sum()
+    resting = record.samples[..record.swing_start() + 1].map(sample => sample.reading)
+    shift = area / cycle.period.float_seconds() - resting.sum() / F64(resting.size)
+    expect cycle.shift.is_near(shift, 1e-9)
+
     // In a long cycle, the tuner merges neighboring readings to save memory.
     error = if cycle.period < 5s { 1e-9 } else { 0.01 }
     expect cycle.height.is_near(height_of(samples, 1), error)
     expect cycle.third_harmonic.is_near(height_of(samples, 3), error)
+    expect cycle.fundamental.height() == cycle.height
     for at, overtone in cycle.overtones {
       expect overtone.height().is_near(height_of(samples, at + 2), error)
     }

@@ -1,5 +1,5 @@
 // Sensors that hide the true shape of a swing.
-import autotune { Settings }
+import autotune { Range, Settings }
 import random
 import ./margins { worst_peak }
 import ./process { Model, Sampling, at_rest, draw_model, experiment, spread_between, tick }
@@ -41,6 +41,31 @@ const between_steps = Settings { ..at_rest, target: 1.0 }
 test "a filter or a jitter doesn't get a coarse sensor false gains" {
   model = each(Model { ..coarse_tank, filter: 0.02 }, Model { ..coarse_tank, jitter: 0.001 })
   expect (worst_peak(model, experiment(model, between_steps)) else 0.0) < 3.0
+}
+
+test "a sensor that only says two values is explained, and the advice works" {
+  model = Model { ..coarse_tank, filter: 0.02 }
+  expect experiment(model, between_steps).tuning() fails :timed_out(:two_valued)
+
+  advised = Settings { ..between_steps, min_hysteresis: 8.0 }
+  expect worst_peak(model, experiment(model, advised)) is some(peak) and peak < 2.0
+}
+
+test "a true dead time needs that advice only if it started near the top or bottom of its swing" {
+  conveyor = Model { delay: 2.0, lags: [0.2], noise: 0.01 }
+  side = each(-1.0, 1.0)
+  expect experiment(conveyor, Settings { ..at_rest, target: 7.0 * side }).tuning().period < 5s
+
+  one_sided = Settings {
+    ..at_rest,
+    target: 10.0 * side,
+    step: 20.0,
+    permitted_outputs: Range { low: 40.0 + 10.0 * side, high: 60.0 + 10.0 * side },
+  }
+
+  expect experiment(conveyor, one_sided).tuning() fails :timed_out(:two_valued)
+  advised = Settings { ..one_sided, min_hysteresis: 1e-6 }
+  expect worst_peak(conveyor, experiment(conveyor, advised)) is some(peak) and peak < 2.0
 }
 
 test "however coarse a sensor is, and however its steps are hidden, any gains are stable" {
