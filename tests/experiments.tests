@@ -1,7 +1,7 @@
 // Whole experiments on simulated processes.
 import autotune { Effect, Range, Settings, Tuner }
 import math { pi }
-import ./process { Model, at_rest, experiment }
+import ./process { Load, Model, at_rest, experiment }
 
 const heater = Model { delay: 1.0, lags: [5.0] }
 const tank = Model { delay: 1.0, integrates: true }
@@ -83,6 +83,12 @@ test "from a cold start at full power, the levels close in on what's needed" {
   model = Model { delay: 0.5, lags: [10.0, 2.0], rest_output: each(3.0, 20.0, 80.0, 97.0) }
   tuning = experiment(model, Settings { ..at_rest, original_output: 0.0, step: 100.0 }).tuning()
   expect tuning.holding_output.is_near(model.rest_output, 0.5)
+}
+
+test "a brief disturbance doesn't stall a swing that's near the end of the permitted range" {
+  model = Model { ..heater, rest_output: 10.0, load: Load { amount: 8.0, start: 16s, length: 6s } }
+  tuning = experiment(model, Settings { ..at_rest, original_output: 10.0 }).tuning()
+  expect tuning.holding_output.is_near(10.0, 0.5)
 }
 
 test "the first cycle isn't used for a correction" {

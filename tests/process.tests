@@ -10,6 +10,9 @@ pub type Sampling =
   // It's read five times within one tick, and then left alone.
   | bursts(Int)
 
+// A disturbance that acts like `amount` more output for a while.
+pub data Load { amount: F64, start: Duration, length: Duration }
+
 // A dead time and then a chain of lags, all in seconds. It rests with an output of `rest_output`
 // and a reading of 0.
 pub data Model {
@@ -22,6 +25,7 @@ pub data Model {
   // Like a tank's level, the reading keeps moving unless the output is exactly at rest.
   integrates: Bool = false,
   rest_output: F64 = 50.0,
+  load: Load? = none,
   noise: F64 = 0.0,
   // The sensor smooths its noise over this many seconds. It then wanders, but is no smaller.
   smoothing: F64 = 0.0,
@@ -39,6 +43,11 @@ pub fn Model.delay_ticks(self) -> Int {
   var ticks = 0
   while F64(ticks) * tick_seconds < @delay { ticks += 1 }
   ticks
+}
+
+fn Model.load_at(self, time: Duration) -> F64 {
+  load = @load else return 0.0
+  if load.start <= time < load.start + load.length { load.amount } else { 0.0 }
 }
 
 pub fn spread_between(edit rng: random.Rng, low: F64, high: F64) -> F64 {
@@ -149,7 +158,7 @@ pub fn experiment(model: Model, settings: Settings = at_rest, seed: u16 = 1) -> 
       }
     }
 
-    process.apply(tuner.output())
+    process.apply(tuner.output() + model.load_at(now))
     ticks += 1
   }
 
