@@ -1,7 +1,8 @@
 // Whole experiments on simulated processes.
 import autotune { Effect, Range, Settings, Tuner }
 import math { pi }
-import ./process { Load, Model, at_rest, experiment }
+import random
+import ./process { Load, Model, at_rest, draw_model, experiment }
 
 const heater = Model { delay: 1.0, lags: [5.0] }
 const tank = Model { delay: 1.0, integrates: true }
@@ -89,6 +90,28 @@ test "a brief disturbance doesn't stall a swing that's near the end of the permi
   model = Model { ..heater, rest_output: 10.0, load: Load { amount: 8.0, start: 16s, length: 6s } }
   tuning = experiment(model, Settings { ..at_rest, original_output: 10.0 }).tuning()
   expect tuning.holding_output.is_near(10.0, 0.5)
+}
+
+test "wherever a swing is in the permitted range, it outlasts a brief disturbance" {
+  holding = each(3.0, 10.0, 14.0, 50.0, 90.0, 97.0)
+  step = min(10.0, min(holding, 100.0 - holding))
+  settings = Settings { ..at_rest, original_output: holding, step, time_limit: 1h }
+  var rng = random.new(1), stalls = 0
+  for _ in 0..100 {
+    calm = Model { ..draw_model(edit rng), rest_output: holding }
+    cycle = experiment(calm, settings).tuning().cycles[0]
+    load = Load {
+      amount: step * if rng.chance(0.5) { 0.9 } else { -0.9 },
+      start: cycle.start + cycle.period * rng.below(100) / 100,
+      length: cycle.period,
+    }
+
+    _ = experiment(Model { ..calm, load }, settings).tuning() catch reason {
+      if reason is :timed_out(:no_crossing) | :unsafe_reading(_) { stalls += 1 }
+    }
+  }
+
+  expect stalls == 0
 }
 
 test "the first cycle isn't used for a correction" {
