@@ -19,7 +19,7 @@
 - To flip the output, the reading has to pass the target by four times the noise, or by `min_hysteresis` if that's more. If that would reach a safety limit, the experiment ends before the output moves.
 - The two outputs start one `step` to each side of the original, cut short at the permitted range.
 - The first cycle starts at the first flip. It isn't used for corrections either.
-- A cycle is lopsided if the output is high for under 45% or over 55% of it. The outputs are then centered on its mean output, moving at most a quarter of the gap between them, and they close in if the permitted range is in the way. So they may end up more than `step` from the original.
+- A cycle is lopsided if the output is high for under 45% or over 55% of it. The outputs are then centered on its mean output, moving at most a quarter of the gap between them and a quarter of the way to an end of the permitted range, and they close in if that range is in the way. So they may end up more than `step` from the original.
 - A cycle's height is that of the sine wave that best fits it, from peak to peak.
 - Cycles agree if the largest period and height are within `tolerance` of the smallest.
 - Their shapes have to agree too, whatever `tolerance` is. From cycle to cycle, the second to fifth harmonics may scatter by 4% of the height (2.5% if only two cycles are required), or by one and a half times what the measured noise explains if that's more.

@@ -64,8 +64,16 @@ pub fn Relay.recenter(edit self, settings: Settings, duty: F64) {
   share = duty.clamp(0.25, 0.75)
   permitted = settings.permitted_outputs
 
+  // The levels close in as they near an end of the range, so for the same reason the center moves
+  // at most a quarter of the way there. A disturbance may spoil two cycles, and after two such
+  // moves the old center is still between the levels.
+  old_center = weighted_mean(@levels, 0.5).clamp(permitted.low, permitted.high)
+  lowest = weighted_mean(Range { low: permitted.low, high: old_center }, 0.75)
+  highest = weighted_mean(Range { low: old_center, high: permitted.high }, 0.25)
+  wanted = min(max(weighted_mean(@levels, share), lowest), highest)
+
   // Rounding could take the mean of two levels just past them, and at the largest F64, to infinity.
-  center = weighted_mean(@levels, share).clamp(permitted.low, permitted.high)
+  center = wanted.clamp(permitted.low, permitted.high)
 
   // Near an end of the range both sides shrink, since cutting one short would move the center.
   step = min(settings.step, min(center - permitted.low, permitted.high - center))

@@ -249,7 +249,10 @@ fn outputs_after(cycle: Cycle, permitted: Range) -> Range {
   Range { low, high } = cycle.outputs
   gap = high - low
   mean = low + gap * cycle.high_time.float_seconds() / cycle.period.float_seconds()
-  center = mean.clamp(low + gap / 4.0, high - gap / 4.0)
+  middle = low + gap / 2.0
+  center = mean
+    .clamp(low + gap / 4.0, high - gap / 4.0)
+    .clamp(middle - (middle - permitted.low) / 4.0, middle + (permitted.high - middle) / 4.0)
   reach = min(10.0, min(center - permitted.low, permitted.high - center))
   Range { low: center - reach, high: center + reach }
 }
