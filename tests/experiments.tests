@@ -51,6 +51,13 @@ test "a target that's out of reach is explained, and so is the wrong effect" {
   expect experiment(heater, settings).tuning() fails :timed_out(:no_crossing)
 }
 
+const narrow = Settings { ..at_rest, safe_readings: Range { low: -40.0, high: 10.0 } }
+
+test "a process that's still warming up isn't just told to filter its perfect sensor" {
+  tuner = experiment(Model { delay: 1.0, lags: [2.0], earlier_output: 20.0 }, narrow)
+  expect tuner.tuning() fails reason and "{reason}".contains("let the process settle")
+}
+
 test "a tank that can't be drained is stopped at its safety limit" {
   settings = Settings { ..at_rest, safe_readings: Range { low: -500.0, high: 500.0 } }
   expect experiment(Model { ..tank, rest_output: 35.0 }, settings).tuning() fails :unsafe_reading(_)

@@ -25,6 +25,8 @@ pub data Model {
   // Like a tank's level, the reading keeps moving unless the output is exactly at rest.
   integrates: Bool = false,
   rest_output: F64 = 50.0,
+  // The output until just before the experiment, if it wasn't the original one.
+  earlier_output: F64? = none,
   load: Load? = none,
   noise: F64 = 0.0,
   // The sensor smooths its noise over this many seconds. It then wanders, but is no smaller.
@@ -143,8 +145,8 @@ pub fn Process.apply(edit self, output: F64) {
 
 // Runs an experiment to its end, and checks every output on the way.
 pub fn experiment(model: Model, settings: Settings = at_rest, seed: u16 = 1) -> Tuner {
-  var tuner = Tuner.new(settings), process = Process.new(model, settings.original_output, seed)
-  var ticks = 0, measured = 0.0
+  var process = Process.new(model, model.earlier_output else settings.original_output, seed)
+  var tuner = Tuner.new(settings), ticks = 0, measured = 0.0
   while tuner.is_running() {
     now = ticks * tick
     match model.sampling {
