@@ -58,6 +58,25 @@ test "a process that's still warming up isn't just told to filter its perfect se
   expect tuner.tuning() fails reason and "{reason}".contains("let the process settle")
 }
 
+test "whatever fails only because it was warming up gets advice that works" {
+  var rng = random.new(1), misled = 0
+  for _ in 0..100 {
+    settled = Model { ..draw_model(edit rng), integrates: false }
+    warming = Model { ..settled, earlier_output: 20.0 }
+    _ = experiment(warming, narrow).tuning() catch reason {
+      if "{reason}".contains("let the process settle") {
+        _ = experiment(settled, narrow).tuning()
+      } else if "{reason}".contains("set min_hysteresis") {
+        _ = experiment(warming, Settings { ..narrow, min_hysteresis: 1e-6 }).tuning()
+      } else {
+        misled += 1
+      }
+    }
+  }
+
+  expect misled == 0
+}
+
 test "a tank that can't be drained is stopped at its safety limit" {
   settings = Settings { ..at_rest, safe_readings: Range { low: -500.0, high: 500.0 } }
   expect experiment(Model { ..tank, rest_output: 35.0 }, settings).tuning() fails :unsafe_reading(_)
