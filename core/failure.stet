@@ -18,8 +18,7 @@ pub Failure is Shown {
       :still_running => "the experiment is still running"
       :unsafe_reading(reading) => "the reading {reading} was outside safe_readings: check the sensor and effect, or use a smaller step"
       :clock_went_backward => "the time went backward: use a monotonic clock"
-      :too_noisy(noise) =>
-        "noise of {noise} leaves no room to swing within safe_readings: filter the reading"
+      :too_noisy(noise) => "noise of {noise} leaves no room to swing within safe_readings: let the process settle first, or filter the reading"
       :out_of_scale => "the gains are too large or too small to represent: use other units"
       :canceled => "the experiment was canceled"
       :timed_out(obstacle) => "time ran out, and {obstacle.symptom}: {advice_for(obstacle)}"
@@ -44,7 +43,7 @@ pub table Obstacle | symptom: Str {
 
 table advice_for(obstacle: Obstacle) -> Str {
   :too_few_readings => "read more often"
-  :no_crossing      => "check effect, or allow a larger step or more time"
+  :no_crossing      => "check effect, let the process settle first, or allow a larger step or more time"
   :too_few_cycles   => "allow more time"
   :too_fast         => "read more often, or raise min_hysteresis"
   :lost_in_noise    => "use a larger step, or raise min_hysteresis"
