@@ -46,12 +46,15 @@ pub type Tuner {
 }
   claim @settings.mistake() is none
   claim if @stage is :swinging(swing) { @settings.permits(swing.relay.levels) }
+  claim if @stage is :swinging(swing) { swing.relay.levels.low <= swing.relay.levels.high }
   claim if @stage is :swinging(swing) {
     hysteresis = swing.relay.hysteresis
     hysteresis >= 4.0 * swing.noise
       and hysteresis >= @settings.min_hysteresis
+      and (hysteresis == 4.0 * swing.noise or hysteresis == @settings.min_hysteresis)
       and @settings.has_room_for(hysteresis)
   }
+  claim if @stage is :failed(:too_noisy(noise)) { not @settings.has_room_for(4.0 * noise) }
   claim if @is_running() and @times is some(times) {
     times.latest - times.first < @settings.time_limit
   }
@@ -139,6 +142,23 @@ pub fn Tuner.update(edit self, now: Duration, reading: F64) -> F64 {
       and if old @stage is :swinging(_) and @is_running() { identical(result, (old self).output()) }
   }
 
+  // The noise is measured for its time and 20 readings, and no longer.
+  claim if old @stage is :measuring_noise(before) and is_measured {
+    if now - start < @settings.noise_time or before.count + 1 < 20 {
+      @stage is :measuring_noise(after) and after.count == before.count + 1
+    } else {
+      @stage is :swinging(_) | :failed(:too_noisy(_))
+    }
+  }
+
+  // The swing starts toward the target, and one step to each side of the original output.
+  claim if old @stage is :measuring_noise(_) and @stage is :swinging(swing) {
+    Settings { original_output, step, permitted_outputs, .. } = @settings
+    swing.relay.is_pushing_up == (reading <= @settings.target)
+      and swing.relay.levels.low == max(original_output - step, permitted_outputs.low)
+      and swing.relay.levels.high == min(original_output + step, permitted_outputs.high)
+  }
+
   if @is_running() {
     match @reason_to_stop(now, reading) {
       some(reason) => @stage = :failed(reason)
@@ -197,6 +217,8 @@ pub fn Tuner.tuning(self) -> Tuning fails Failure {
   }
 
   claim succeeds == (@stage is :tuned(_))
+  claim if @is_running() { fails :still_running }
+  claim if @stage is :failed(reason) { fails given and identical(given, reason) }
 
   match @stage {
     :measuring_noise(_) | :swinging(_) => fail :still_running

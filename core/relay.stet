@@ -56,7 +56,7 @@ pub fn Relay.recenter(edit self, settings: Settings, duty: F64) {
   require not duty.is_nan()
 
   claim if settings.mistake() is none and settings.permits(old @levels) {
-    settings.permits(@levels)
+    settings.permits(@levels) and @levels.low <= @levels.high
   }
 
   // The center moves at most halfway to either level. That keeps the old center between the new
