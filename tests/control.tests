@@ -230,6 +230,19 @@ test "a fast and noisy process is held, though its brisk gains ring" {
   expect settles(errors_after_load(model, tuning, each(tuning.cautious, tuning.brisk)))
 }
 
+// And this. Noise makes one of its three cycles look jagged.
+test "a noisy dead time isn't given a jagged swing's slow gains" {
+  model = Model {
+    delay: seconds(20) / 4.0,
+    lags: [0.02, 0.01, 0.002],
+    noise: seconds(18) / 10.0,
+    smoothing: seconds(13) / 10.0,
+  }
+
+  tuning = experiment(model, at_rest, 0).tuning()
+  expect settles(errors_after_load(model, tuning, tuning.cautious))
+}
+
 test "a cooler's gains are a heater's, negated" {
   model = Model { delay: 1.0, lags: [5.0] }
   heater = experiment(model).tuning().brisk
