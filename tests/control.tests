@@ -243,6 +243,22 @@ test "a noisy dead time isn't given a jagged swing's slow gains" {
   expect settles(errors_after_load(model, tuning, tuning.cautious))
 }
 
+test "however noisy a dead time is, its gains settle it promptly" {
+  var rng = random.new(1), slow = 0
+  for seed in 0..100 {
+    model = Model {
+      delay: spread_between(edit rng, 0.5, 4.0),
+      noise: spread_between(edit rng, 0.3, 1.5),
+      smoothing: spread_between(edit rng, 0.02, 1.0),
+    }
+
+    tuning = experiment(model, at_rest, u16(seed)).tuning()
+    if not settles(errors_after_load(model, tuning, tuning.cautious)) { slow += 1 }
+  }
+
+  expect slow == 0
+}
+
 test "a cooler's gains are a heater's, negated" {
   model = Model { delay: 1.0, lags: [5.0] }
   heater = experiment(model).tuning().brisk
