@@ -36,7 +36,7 @@ const max_scatter_per_noise = 6.0
 
 // Lags make a swing peak late, which gives its `corners` a cosine from 0 to 0.41. This leaves some
 // room for noise.
-const lean_of_lags = Range { low: -0.1, high: 0.5 }
+const lean_of_lags = Range { low: -0.25, high: 0.5 }
 
 // A square wave's top and bottom are 0.39 of its height from its mean. A reading has to be well
 // inside that to show that the sensor has a value between them.
@@ -94,9 +94,11 @@ fn Cycle.corners(self) -> Harmonic {
   @overtones[1].advanced(-3.0 * @fundamental.phase()) / @height * 3.0
 }
 
-// Whether the swing has teeth or spikes, which no dead time and lags could give it.
-pub fn Cycle.is_jagged(self) -> Bool {
-  corners = @corners()
+// Whether the swing has teeth or spikes, which no dead time and lags could give it. Noise can bend
+// one cycle that way, so this goes by their mean shape.
+pub fn are_jagged(cycles: [Cycle]) -> Bool {
+  var corners = Harmonic {}
+  for cycle in cycles { corners += cycle.corners() / F64(cycles.size) }
   corners.sine < -1.0 / 3.0 or not lean_of_lags.has(corners.cosine)
 }
 

@@ -106,5 +106,5 @@ test "teeth and spikes are jagged, and a lag's swing isn't, wherever the cycle s
   var cycle = Cycle { ..steady, height: 3.0, fundamental: Harmonic { sine: 3.0 }.advanced(angle) }
   cycle.overtones[1] = Harmonic { sine, cosine }.advanced(3.0 * angle)
   expect cycle.fundamental.phase().is_near(angle, 1e-12)
-  expect cycle.is_jagged() == is_jagged
+  expect are_jagged([cycle; 3]) == is_jagged
 }

@@ -1,7 +1,7 @@
 // What a successful experiment found.
 
 import math { pi }
-import ./cycles { Cycle }
+import ./cycles { Cycle, are_jagged }
 import ./failure { Failure }
 import ./gains { Gains, Response }
 import ./settings { Effect, Settings }
@@ -51,7 +51,7 @@ pub fn tuning_from(cycles: [Cycle], noise: F64, settings: Settings) -> Tuning fa
     period,
     gain: effect.sign * gain,
     sharpness: third_gain / gain,
-    is_jagged: cycles.any(cycle => cycle.is_jagged()),
+    is_jagged: are_jagged(cycles),
   }
 
   cautious = response.cautious_gains()
@@ -106,7 +106,7 @@ pub spec fn Tuning.follows_from_its_cycles(self, settings: Settings) -> Bool {
     period: @period,
     gain: settings.effect.sign * gain,
     sharpness: third_gain / gain,
-    is_jagged: @cycles.any(cycle => cycle.is_jagged()),
+    is_jagged: are_jagged(@cycles),
   }
 
   identical(@height, @cycles.sum(cycle => cycle.height / count))
