@@ -1,6 +1,9 @@
 # Notes
 ## Open questions
-- **Does "any process" include one that runs away by itself, or rings for a long time?** Examples are an inverted pendulum, and a spring with a damping ratio under about 0.25. We assume not. Rules 1 to 5 hold for them, but the gains can be unstable, and their swings can look like an ordinary process's. A trial of the gains would tell, but SPEC.md's experiment is only on and off. A process that just drifts, such as a tank's level, is included.
+- **Does "any process" include one that runs away by itself, or rings for a long time?** Examples are an inverted pendulum, and a spring with a damping ratio under about 0.25. We assume not. Rules 1 to 5 hold for them, but the gains can be unstable, and their swings can look like an ordinary process's. A trial of the gains would tell, but SPEC.md's experiment is only on and off. A process that just drifts, such as a tank's level, is included, and so is one that first moves the wrong way.
+- **May the experiment check that the swing answers to the output?** A sensor that clips looks like a dead time, and a disturbance that repeats looks like a process even with the output disconnected. Both get gains, which can be unstable. Swinging again with half the step should show either, but would take about twice as long. We assume not, since SPEC.md has one pair of outputs.
+- **Should the settings give the sensor's step and how often it measures?** We assume not, and judge from the readings. That refuses some true dead times: those with no noise or lag at all, and those that the rule on flat tops below turns away.
+- **Should the tuner wait for a process that's still warming up?** We assume not. The curve counts as noise, which often leaves no room to swing, and the explanation says to let it settle.
 - **Is it better to refuse a noisy process, or to offer gains that may ring?** We assume to refuse. Where a sensor's noise wanders, the rule on shapes below turns away many experiments whose gains would have been sound. Even so, rule 6 is only very likely for a noisy process, and not certain.
 - **Which kind of controller are the gains for?** We assume PID, with time in seconds.
 
