@@ -243,6 +243,18 @@ test "a noisy dead time isn't given a jagged swing's slow gains" {
   expect settles(errors_after_load(model, tuning, tuning.cautious))
 }
 
+// The generated test found this as well. Noise makes even its mean shape look jagged.
+test "nor is a fast process left far from its target if noise makes it look jagged" {
+  model = Model {
+    delay: seconds(0) / 4.0,
+    lags: [seconds(1), seconds(1) / 2.0, seconds(2) / 10.0],
+    noise: seconds(21) / 10.0,
+  }
+
+  tuning = experiment(model, at_rest, 0).tuning()
+  expect settles(errors_after_load(model, tuning, tuning.cautious))
+}
+
 test "however noisy a dead time is, its gains settle it promptly" {
   var rng = random.new(1), slow = 0
   for seed in 0..100 {
