@@ -1,6 +1,7 @@
 // Tunes simulated processes, and then controls them with the gains that were offered.
 import autotune { Gains, Settings, Tuning }
 import random
+import /core/gains as recipes
 import ./margins { peak_sensitivity, worst_peak }
 import ./process {
   Model, Process, at_rest, draw_model, experiment, spread_between, tick, tick_seconds,
@@ -253,6 +254,20 @@ test "nor is a fast process left far from its target if noise makes it look jagg
 
   tuning = experiment(model, at_rest, 0).tuning()
   expect settles(errors_after_load(model, tuning, tuning.cautious))
+}
+
+test "a dead time settles whether or not it's taken to be jagged" {
+  model = models[0]
+  tuning = experiment(model).tuning()
+  response = recipes.Response {
+    period: tuning.period,
+    gain: model.gain,
+    sharpness: 1.0,
+    is_jagged: each(false, true),
+  }
+
+  gains = each(response.cautious_gains(), response.brisk_gains())
+  expect settles(errors_after_load(model, tuning, gains))
 }
 
 test "however noisy a dead time is, its gains settle it promptly" {
