@@ -43,8 +43,9 @@ table Shape | sharpness: F64 | cautious: Recipe    | brisk: Recipe {
   // Mostly dead time, as on a conveyor belt.
   square    | 0.9            | (0.16, 1.0, 0.0)    | (0.21, 1.5, 0.0)
   // A process that first moves the wrong way, such as a boiler's level, or overshoots at once. It
-  // may still be drifting long after its first jump, so this row has little integral action.
-  jagged    | 0.9            | (0.14, 0.1, 0.0)    | (0.21, 0.2, 0.0)
+  // may still be drifting long after its first jump, so this row has only just enough integral
+  // action to settle a dead time, which noise can make look jagged.
+  jagged    | 0.9            | (0.18, 0.2, 0.0)    | (0.22, 0.25, 0.0)
 }
 
 const filter_times_per_period = 60
