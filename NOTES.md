@@ -1,11 +1,6 @@
 # Notes
 ## Open questions
-- **Does "any process" include one that runs away by itself, or rings for a long time?** Examples are an inverted pendulum, and a spring with a damping ratio under about 0.25. We assume not. Rules 1 to 5 hold for them, but the gains can be unstable, and their swings can look like an ordinary process's. A trial of the gains would tell, but SPEC.md's experiment is only on and off. A process that just drifts, such as a tank's level, is included, and so is one that first moves the wrong way.
-- **May the experiment check that the swing answers to the output?** A sensor that clips looks like a dead time, and a disturbance that repeats looks like a process even with the output disconnected. Both get gains, which can be unstable. Swinging again with half the step should show either, but would take about twice as long. We assume not, since SPEC.md has one pair of outputs.
-- **Should the settings give the sensor's step and how often it measures?** We assume not, and judge from the readings. That refuses some true dead times: those with no noise or lag at all, and those that the rule on flat tops below turns away.
-- **Should the tuner wait for a process that's still warming up?** We assume not. The curve counts as noise, which often leaves no room to swing, and the explanation says to let it settle.
-- **Is it better to refuse a noisy process, or to offer gains that may ring?** We assume to refuse. Where a sensor's noise wanders, the rule on shapes below turns away many experiments whose gains would have been sound. Even so, rule 6 is only very likely for a noisy process, and not certain.
-- **Which kind of controller are the gains for?** We assume PID, with time in seconds.
+None.
 
 ## Rules that must always hold
 1. I'm never told to set an output outside the range that I permitted.
@@ -13,9 +8,10 @@
 3. The experiment ends by my time limit, with gains or a reason. Once it has ended, it stays ended, and my output stays as it originally was.
 4. I'm offered gains only after as many consecutive cycles as I required have agreed, and I'm shown those cycles.
 5. The first cycle is never used.
-6. Either choice of gains brings my process to its target and holds it there.
+6. Either choice of gains brings my process to its target and holds it there. That leaves out a process that runs away by itself, one that rings for a long time (a damping ratio under about 0.25), a sensor that clips and a disturbance that repeats. It includes a process that just drifts, and one that first moves the wrong way. With noise it's very likely, and not certain.
 
 ## Other rules
+- Refusing is better than gains that may ring, so long as the advice leads to gains.
 - The experiment starts with its first reading. A time that goes backward ends it. A reading at a repeated time is only checked for safety.
 - A reading exactly at a safety limit is safe. The limits apply from the first reading, so they have to allow for a cold start.
 - Noise is the standard deviation around a straight-line drift. It's measured for `noise_time`, and for at least 20 readings.
