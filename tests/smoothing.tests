@@ -1,7 +1,8 @@
 // Sensors that smooth their readings, so that their noise wanders.
 import autotune { Range, Settings }
+import random
 import ./margins { worst_peak }
-import ./process { Model, at_rest, experiment, tick, tick_seconds }
+import ./process { Model, at_rest, experiment, spread_between, tick, tick_seconds }
 
 // A water bath that's read once a second. Here a tick stands for a second, and a reading of 0 for
 // 60 degrees.
@@ -36,4 +37,28 @@ test "a bath whose sensor smooths its readings gets sound gains with the default
   }
 
   expect tuned >= 180
+}
+
+test "whatever its sensor's smoothing, a slow process needs no guess at min_hysteresis" {
+  settings = Settings { ..for_bath, time_limit: 12 * hour }
+  var rng = random.new(1), refused = 0
+  for seed in 0..200 {
+    model = Model {
+      ..bath,
+      delay: spread_between(edit rng, 1.0, 30.0) * tick_seconds,
+      lags: [
+        spread_between(edit rng, 300.0, 3000.0) * tick_seconds,
+        spread_between(edit rng, 5.0, 60.0) * tick_seconds,
+      ],
+      noise: spread_between(edit rng, 0.02, 0.2),
+      smoothing: spread_between(edit rng, 3.0, 100.0) * tick_seconds,
+    }
+
+    match worst_peak(model, experiment(model, settings, u16(seed))) {
+      some(peak) => expect peak < 3.0
+      none => refused += 1
+    }
+  }
+
+  expect refused == 0
 }
