@@ -9,13 +9,19 @@ None.
 4. I'm offered gains only after as many consecutive cycles as I required have agreed, and I'm shown those cycles.
 5. The first cycle is never used.
 6. Either choice of gains brings my process to its target and holds it there. That leaves out a process that runs away by itself, one that rings for a long time (a damping ratio under about 0.25), a sensor that clips and a disturbance that repeats. It includes a process that just drifts, and one that first moves the wrong way. With noise it's very likely, and not certain.
+7. The tuner never widens its hysteresis beyond a quarter of the way from my target to my nearer safety limit, and never uses less than it started with.
+8. I'm offered gains only from consecutive cycles that agree by the rules below, however the hysteresis has changed, and that all ran with the hysteresis that I'm shown. So did the flip that began the first of them.
 
 ## Other rules
 - Refusing is better than gains that may ring, so long as the advice leads to gains.
 - The experiment starts with its first reading. A time that goes backward ends it. A reading at a repeated time is only checked for safety.
 - A reading exactly at a safety limit is safe. The limits apply from the first reading, so they have to allow for a cold start.
 - Noise is the standard deviation around a straight-line drift. It's measured for `noise_time`, and for at least 20 readings.
-- To flip the output, the reading has to pass the target by four times the noise, or by `min_hysteresis` if that's more. If that would reach a safety limit, the experiment ends before the output moves.
+- To flip the output, the reading has to pass the target by the hysteresis. That starts as four times the noise, or `min_hysteresis` if that's more. If that would reach a safety limit, the experiment ends before the output moves.
+- The latest `required_cycles` cycles are judged as each one ends. If their shapes disagree `required_cycles` + 3 times in a row, the hysteresis is widened, even if they're lopsided too. That run is broken by a cycle that doesn't count, and by a change of hysteresis.
+- Widening triples the hysteresis, or takes it to a quarter of those cycles' mean height if that's more, but stops at rule 7's limit. One that's at or beyond that limit stays as it is.
+- If a widened hysteresis leaves the output still for more than three times the longest of the latest cycles, it goes back to what it started as. It may then be widened again.
+- A cycle in which the hysteresis changes, even at the flip that begins it, isn't used for gains or for corrections. While it's among the latest cycles, their shapes don't count as agreeing.
 - The two outputs start one `step` to each side of the original, cut short at the permitted range.
 - The first cycle starts at the first flip. It isn't used for corrections either.
 - A cycle is lopsided if the output is high for under 45% or over 55% of it. The outputs are then centered on its mean output, moving at most a quarter of the gap between them and a quarter of the way to an end of the permitted range, and they close in if that range is in the way. So they may end up more than `step` from the original.

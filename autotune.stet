@@ -48,11 +48,7 @@ pub type Tuner {
   claim if @stage is :swinging(swing) { @settings.permits(swing.relay.levels) }
   claim if @stage is :swinging(swing) { swing.relay.levels.low <= swing.relay.levels.high }
   claim if @stage is :swinging(swing) {
-    hysteresis = swing.relay.hysteresis
-    hysteresis >= 4.0 * swing.noise
-      and hysteresis >= @settings.min_hysteresis
-      and (hysteresis == 4.0 * swing.noise or hysteresis == @settings.min_hysteresis)
-      and @settings.has_room_for(hysteresis)
+    is_allowed_hysteresis(swing.relay.hysteresis, swing.noise, @settings)
   }
   claim if @stage is :failed(:too_noisy(noise)) { not @settings.has_room_for(4.0 * noise) }
   claim if @is_running() and @times is some(times) {
@@ -73,7 +69,9 @@ pub type Tuner {
 
   // An experiment goes on only while its cycles don't support gains.
   claim @history.latest.size <= @settings.required_cycles
-  claim if @stage is :swinging(swing) { @history.obstacle(@settings, swing.noise) is not none }
+  claim if @stage is :swinging(swing) {
+    @history.obstacle(@settings, swing.noise, swing.changed_at) is not none
+  }
   claim if @stage is :measuring_noise(_) { @history.completed == 0 }
 
   // Cycle 1 runs from the first flip to the third, cycle 2 from there to the fifth, and so on.
@@ -270,11 +268,17 @@ fn Tuner.measure(edit self, now: Duration, reading: F64) {
           @flips
         }
       )
-      cycle = swing.add(@settings, elapsed, reading, @history.completed + 1) else return
+      cycle = swing.add(@settings, elapsed, reading, @history.completed + 1) else {
+        swing.narrow_if_overdue(@settings, elapsed, @history)
+        return
+      }
+
       @history.add(cycle, @settings)
-      if @history.obstacle(@settings, swing.noise) is none {
+      if @history.obstacle(@settings, swing.noise, swing.changed_at) is none {
         prove are_good_evidence(@history.latest, @settings)
-        @stage = stage_after_swing(@settings, swing.noise, @history.latest)
+        @stage = stage_after_swing(@settings, swing.noise, swing.relay.hysteresis, @history.latest)
+      } else {
+        swing.widen_if_shapes_keep_disagreeing(@settings, elapsed, @history)
       }
     }
     :tuned(_) | :failed(_) => {}
@@ -293,7 +297,7 @@ fn stage_after_noise(
   :swinging(Swing.new(Relay.new(settings, hysteresis, reading), noise, resting, elapsed))
 }
 
-fn stage_after_swing(settings: Settings, noise: F64, agreeing: [Cycle]) -> Stage {
+fn stage_after_swing(settings: Settings, noise: F64, hysteresis: F64, agreeing: [Cycle]) -> Stage {
   require not agreeing.is_empty()
   proved require settings.mistake() is none
 
@@ -301,11 +305,12 @@ fn stage_after_swing(settings: Settings, noise: F64, agreeing: [Cycle]) -> Stage
   claim if result is :tuned(found) {
     identical(found.cycles, agreeing)
       and identical(found.noise, noise)
+      and identical(found.hysteresis, hysteresis)
       and found.follows_from_its_cycles(settings)
       and found.is_safe_to_try(settings)
   }
 
-  found = tuning_from(agreeing, noise, settings) catch reason { return :failed(reason) }
+  found = tuning_from(agreeing, noise, hysteresis, settings) catch reason { return :failed(reason) }
   :tuned(found)
 }
 
@@ -315,7 +320,8 @@ fn Tuner.obstacle(self, elapsed: Duration) -> Obstacle {
   if swing.is_stalled(elapsed) { return :no_crossing }
 
   // The claims on Tuner prove that this panic is never reached.
-  @history.obstacle(@settings, swing.noise) else panic("cycles that agree end the experiment")
+  @history.obstacle(@settings, swing.noise, swing.changed_at)
+    else panic("cycles that agree end the experiment")
 }
 
 // The time of the first reading, for claims.
@@ -324,6 +330,19 @@ spec fn Tuner.started(self) -> Duration? { @times?.first }
 // The time from the first reading to the latest, for claims.
 spec fn Tuner.elapsed(self) -> Duration {
   if @times is some(times) { times.latest - times.first } else { 0s }
+}
+
+// It's the larger of `min_hysteresis` and four times the noise, or else it's wider than that, and
+// at most a quarter of the way to either safety limit. Either way, it fits within those limits.
+pub spec fn is_allowed_hysteresis(hysteresis: F64, noise: F64, settings: Settings) -> Bool {
+  Settings { target, safe_readings, min_hysteresis, .. } = settings
+  hysteresis >= 4.0 * noise
+    and hysteresis >= min_hysteresis
+    and (hysteresis == 4.0 * noise
+      or hysteresis == min_hysteresis
+      or (hysteresis <= (target - safe_readings.low) / 4.0
+        and hysteresis <= (safe_readings.high - target) / 4.0))
+    and settings.has_room_for(hysteresis)
 }
 
 // There are as many cycles as required, they're consecutive, none is the first or is lopsided, and

@@ -77,6 +77,8 @@ pub fn Cycle.mean_output(self) -> F64 { @outputs.high * @duty() + @outputs.low *
 
 pub fn Cycle.is_measurable(self) -> Bool { @readings >= min_readings }
 
+fn Cycle.is_clear_of(self, noise: F64) -> Bool { @height > min_height_per_noise * noise }
+
 fn Cycle.is_resolved(self) -> Bool {
   @changes >= min_changes and @height >= min_height_per_change * @finest_change
 }
@@ -135,14 +137,36 @@ pub fn History.add(edit self, cycle: Cycle, settings: Settings) {
   if @latest.size > settings.required_cycles { _ = @latest.remove(0) }
 }
 
-// Returns none if the latest cycles support gains.
-pub fn History.obstacle(self, settings: Settings, noise: F64) -> Obstacle? {
+// Whether there are as many cycles as required, and they all began after `time`.
+fn History.has_enough_after(self, time: Duration, settings: Settings) -> Bool {
+  @latest.size >= settings.required_cycles and @latest.all(cycle => cycle.start > time)
+}
+
+// Whether the latest cycles differ in shape, though their hysteresis was the same. A cycle that's
+// too short, too low or too coarse to count has no shape to speak of, and gets advice of its own.
+pub fn History.has_unlike_shapes(
+  self,
+  settings: Settings,
+  noise: F64,
+  changed_at: Duration,
+) -> Bool {
+  @has_enough_after(changed_at, settings)
+    and @latest.all(
+      cycle => cycle.is_measurable() and cycle.is_clear_of(noise) and cycle.is_resolved()
+    )
+    and not have_same_shape(@latest, noise)
+}
+
+// Returns none if the latest cycles support gains. The hysteresis last changed at `changed_at`.
+pub fn History.obstacle(self, settings: Settings, noise: F64, changed_at: Duration) -> Obstacle? {
   claim (result is none)
-    == (@latest.size >= settings.required_cycles and support_gains(@latest, settings, noise))
+    == (@latest.size >= settings.required_cycles
+      and (every cycle in @latest { cycle.start > changed_at })
+      and support_gains(@latest, settings, noise))
 
   if @latest.size < settings.required_cycles { return :too_few_cycles }
   if not @latest.all(cycle => cycle.is_measurable()) { return :too_fast }
-  if not @latest.all(cycle => cycle.height > min_height_per_noise * noise) { return :lost_in_noise }
+  if not @latest.all(cycle => cycle.is_clear_of(noise)) { return :lost_in_noise }
   if not @latest.all(cycle => cycle.is_resolved()) { return :too_coarse }
   if not @latest.all(cycle => cycle.is_balanced()) { return :lopsided }
 
@@ -150,6 +174,10 @@ pub fn History.obstacle(self, settings: Settings, noise: F64) -> Obstacle? {
   if settings.min_hysteresis == 0.0 and @latest.any(cycle => cycle.may_be_two_valued()) {
     return :two_valued
   }
+
+  // The hysteresis changed because the shapes disagreed, so that's the reason until there are
+  // enough new cycles to judge.
+  if not @has_enough_after(changed_at, settings) { return :shape_unsettled }
 
   // Noise that bends the shape unsettles the period and height too, and no tolerance would cure it.
   if not have_same_shape(@latest, noise) { return :shape_unsettled }
@@ -161,10 +189,12 @@ pub fn History.obstacle(self, settings: Settings, noise: F64) -> Obstacle? {
   none
 }
 
+pub fn mean_height(cycles: [Cycle]) -> F64 { cycles.sum(cycle => cycle.height / F64(cycles.size)) }
+
 // Whether the overtones' standard deviation, from one cycle to another, is small enough.
 fn have_same_shape(cycles: [Cycle], noise: F64) -> Bool {
   count = F64(cycles.size)
-  height = cycles.sum(cycle => cycle.height / count)
+  height = mean_height(cycles)
   readings = cycles.sum(cycle => F64(cycle.readings) / count)
 
   // This is in shares of the height, since the square of a vast or a tiny swing wouldn't fit.

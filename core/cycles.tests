@@ -5,7 +5,7 @@ const tall = Cycle { ..steady, height: 3.0 }
 fn obstacle_after(cycles: [Cycle], settings: Settings = oven, noise: F64 = 0.1) -> Obstacle? {
   var history = History.new()
   for index, cycle in cycles { history.add(Cycle { ..cycle, number: index + 1 }, settings) }
-  history.obstacle(settings, noise)
+  history.obstacle(settings, noise, changed_at: 0s)
 }
 
 test "the first cycle neither helps nor hinders" {
@@ -107,4 +107,14 @@ test "teeth and spikes are jagged, and a lag's swing isn't, wherever the cycle s
   cycle.overtones[1] = Harmonic { sine, cosine }.advanced(3.0 * angle)
   expect cycle.fundamental.phase().is_near(angle, 1e-12)
   expect are_jagged([cycle; 3]) == is_jagged
+}
+
+test "cycles that agree are used only if they began after the hysteresis last changed" {
+  var history = History.new()
+  for number in 1..=4 {
+    history.add(Cycle { ..steady, number, start: number * 100s }, oven)
+  }
+
+  expect history.obstacle(oven, 0.1, changed_at: 200s - 1us) is none
+  expect history.obstacle(oven, 0.1, changed_at: each(200s, 250s, 500s)) == :shape_unsettled
 }

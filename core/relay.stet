@@ -6,7 +6,15 @@ import ./settings { Range, Settings }
 // straight back, which it seldom does even in thousands of readings.
 const hysteresis_per_noise = 4.0
 
-// How far the reading has to pass the target to flip the output.
+// Each widening costs several cycles, so it's a large one. Doubling takes a third longer to tune
+// the tests' bath.
+const widening_factor = 3.0
+
+// A hysteresis may start at or near 0, so it's widened to at least this share of the swing's
+// height.
+const widened_per_height = 0.25
+
+// How far the reading has to pass the target to flip the output, at first.
 pub fn hysteresis_for(settings: Settings, noise: F64) -> F64 {
   max(hysteresis_per_noise * noise, settings.min_hysteresis)
 }
@@ -49,6 +57,26 @@ pub fn Relay.follow(edit self, target: F64, reading: F64) -> Bool {
 
   if has_crossed { @is_pushing_up = not @is_pushing_up }
   has_crossed
+}
+
+// Makes the swing larger, and says whether there was room to.
+pub fn Relay.widen(edit self, settings: Settings, height: F64) -> Bool {
+  // The reading overshoots the hysteresis, so most of the room is left for that.
+  Range { low, high } = settings.safe_readings
+  widest = min(settings.target - low, high - settings.target) / 4.0
+  wider = min(max(widening_factor * @hysteresis, widened_per_height * height), widest)
+
+  is_wider = wider > @hysteresis
+  if is_wider { @hysteresis = wider }
+  is_wider
+}
+
+// Goes back to the hysteresis that it started with, and says whether that's a change.
+pub fn Relay.narrow(edit self, settings: Settings, noise: F64) -> Bool {
+  first = hysteresis_for(settings, noise)
+  is_narrower = first < @hysteresis
+  if is_narrower { @hysteresis = first }
+  is_narrower
 }
 
 // Centers the levels on the mean output of a cycle that was high for the share `duty` of its time.

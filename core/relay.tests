@@ -16,3 +16,19 @@ test "after any corrections, the last center is in the middle half of the new le
     expect center.is_near((low + high) / 2.0, (high - low) / 4.0 + 1e-9)
   }
 }
+
+// The oven's safety limits are 20 from its target.
+test "widening triples the hysteresis, or takes a quarter of the height, up to its limit" {
+  (before, height, after) = each(
+    (0.5, 2.0, 1.5),
+    (0.0, 2.0, 0.5),
+    (2.0, 8.0, 5.0),
+    (0.0, F64.infinity(), 5.0),
+    (5.0, 12.0, 5.0),
+    (6.0, 14.0, 6.0),
+  )
+
+  var relay = Relay.new(oven, before, oven.target)
+  expect relay.widen(oven, height) == (after != before) and relay.hysteresis == after
+  expect relay.narrow(oven, before / 4.0) == (after != before) and relay.hysteresis == before
+}

@@ -1,9 +1,17 @@
 // Drives the relay, and cuts the readings that result into cycles.
 
-import ./cycles { Cycle }
+import ./cycles { Cycle, History, mean_height }
 import ./relay { Relay }
 import ./settings { Settings }
 import ./wave { Wave }
+
+// One odd cycle makes the shapes disagree for as long as it's among the latest. A brief
+// disturbance, and the corrections that follow it, can spoil this many more.
+const spoiled_cycles = 2
+
+// Three times the hysteresis makes a half cycle last up to about one and a half of the old periods,
+// so a flip that takes this many is overdue.
+const overdue_periods = 3
 
 // A cycle that's under way. It has a `first_half` once the output has flipped back.
 type OpenCycle { start: Duration, first_half: Duration? = none, wave: Wave = Wave.new() }
@@ -17,6 +25,10 @@ pub type Swing {
   start: Duration,
   // This is none until the first flip, since the approach to the target isn't part of any cycle.
   open: OpenCycle? = none,
+  // When the hysteresis last changed, or 0 if it hasn't. That reading was judged by the old one.
+  pub readonly changed_at: Duration = 0s,
+  // How many times in a row the latest cycles' shapes have disagreed, until that's enough to widen.
+  disagreements: Int = 0,
 }
 
 pub fn Swing.new(relay: Relay, noise: F64, resting: F64, start: Duration) -> Swing {
@@ -49,10 +61,12 @@ pub fn Swing.add(
 
   claim @has_reached(time)
 
-  // Only a lopsided cycle that's long enough to measure, and isn't the first, moves the outputs.
+  // Only a lopsided cycle that's long enough to measure, isn't the first, and had one hysteresis
+  // throughout, moves the outputs.
   claim identical(@relay.levels, old @relay.levels)
     or (result is some(done)
       and done.number > 1
+      and done.start > @changed_at
       and done.readings >= 10
       and not (0.45 <= done.duty() <= 0.55))
 
@@ -88,20 +102,47 @@ pub fn Swing.add(
     finest_change: open.wave.finest_change,
   }
 
-  if calls_for_correction(cycle) { @relay.recenter(settings, cycle.duty()) }
+  if @calls_for_correction(cycle) { @relay.recenter(settings, cycle.duty()) }
   @open = OpenCycle { start: time }
   cycle
 }
 
-// The first cycle is lopsided by how it began, and a very short one may be just a spike of noise.
-fn calls_for_correction(cycle: Cycle) -> Bool {
-  cycle.number > 1 and cycle.is_measurable() and cycle.is_lopsided()
+// The first cycle is lopsided by how it began, and so is one in which the hysteresis changed. A
+// very short one may be just a spike of noise.
+fn Swing.calls_for_correction(self, cycle: Cycle) -> Bool {
+  cycle.number > 1 and cycle.start > @changed_at and cycle.is_measurable() and cycle.is_lopsided()
+}
+
+// Call this as each cycle ends. Noise that wanders bends a larger swing less. It makes cycles
+// lopsided too, so this goes by their shapes, whether or not they're lopsided.
+pub fn Swing.widen_if_shapes_keep_disagreeing(
+  edit self,
+  settings: Settings,
+  time: Duration,
+  history: History,
+) {
+  if not history.has_unlike_shapes(settings, @noise, @changed_at) {
+    @disagreements = 0
+  } else if @disagreements < history.latest.size + spoiled_cycles {
+    @disagreements += 1
+  } else if @relay.widen(settings, mean_height(history.latest)) {
+    @changed_at = time
+  }
+}
+
+// The two outputs may not carry the reading as far as a widened hysteresis, and the swing would
+// then never flip again.
+pub fn Swing.narrow_if_overdue(edit self, settings: Settings, time: Duration, history: History) {
+  last_flip = @last_flip() else return
+  is_overdue = history.latest.all(cycle => time - last_flip > cycle.period * overdue_periods)
+  if is_overdue and @relay.narrow(settings, @noise) { @changed_at = time }
 }
 
 // Whether the output has been still for the last quarter of the swing's time. Any experiment that
 // succeeds has at least six half cycles, so that's longer than one of them could have been.
 pub fn Swing.is_stalled(self, time: Duration) -> Bool {
-  open = @open else return true
-  last_flip = open.start + (open.first_half else 0s)
+  last_flip = @last_flip() else return true
   time - last_flip > (time - @start) / 4
 }
+
+fn Swing.last_flip(self) -> Duration? { @open.map(open => open.start + (open.first_half else 0s)) }

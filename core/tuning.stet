@@ -19,9 +19,13 @@ pub data Tuning {
   holding_output: F64,
   // The standard deviation of the readings before the output first moved.
   noise: F64,
+  // How far the reading had to pass the target, in all of the cycles. As the next experiment's
+  // `min_hysteresis`, it saves the time that any widening took.
+  hysteresis: F64,
 }
 
-pub fn tuning_from(cycles: [Cycle], noise: F64, settings: Settings) -> Tuning fails Failure {
+pub fn tuning_from(cycles: [Cycle], noise: F64, hysteresis: F64, settings: Settings) -> Tuning
+    fails Failure {
   require not cycles.is_empty()
   proved require settings.mistake() is none
 
@@ -29,6 +33,7 @@ pub fn tuning_from(cycles: [Cycle], noise: F64, settings: Settings) -> Tuning fa
   claim if succeeds {
     identical(result.cycles, cycles)
       and identical(result.noise, noise)
+      and identical(result.hysteresis, hysteresis)
       and result.follows_from_its_cycles(settings)
       and result.is_safe_to_try(settings)
   }
@@ -71,6 +76,7 @@ pub fn tuning_from(cycles: [Cycle], noise: F64, settings: Settings) -> Tuning fa
     height: mean(cycles, cycle => cycle.height),
     holding_output,
     noise,
+    hysteresis,
   }
 }
 

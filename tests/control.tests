@@ -349,7 +349,11 @@ test "through noise that wanders, many experiments still get gains, and all of t
 }
 
 test "a swing that's bent by wandering noise is explained, and the advice works" {
-  expect experiment(smoothed, lenient, 659).tuning() fails :timed_out(:shape_unsettled)
+  // With more time, a wider hysteresis would tune it.
+  hurried = Settings { ..lenient, time_limit: 30s }
+  expect experiment(smoothed, hurried, 659).tuning() fails :timed_out(:shape_unsettled)
+  expect is_tuned_soundly(smoothed, lenient, 659)
+
   settings = each(
     Settings { ..lenient, step: 30.0 },
     Settings { ..lenient, min_hysteresis: 0.6 },

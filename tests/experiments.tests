@@ -1,5 +1,5 @@
 // Whole experiments on simulated processes.
-import autotune { Effect, Range, Settings, Tuner }
+import autotune { Effect, Gains, Range, Settings, Tuner }
 import math { pi }
 import random
 import ./process { Load, Model, at_rest, draw_model, experiment }
@@ -140,6 +140,15 @@ test "wherever a swing is in the permitted range, it outlasts a brief disturbanc
   expect stalls == 0
 }
 
+test "a swing that only needs correcting keeps the hysteresis that it started with" {
+  var rng = random.new(1)
+  for _ in 0..100 {
+    model = Model { ..draw_model(edit rng), rest_output: 41.0 + 18.0 * rng.float() }
+    tuning = experiment(model).tuning() catch :timed_out(:height_unsettled) { continue }
+    expect tuning.hysteresis == 4.0 * tuning.noise
+  }
+}
+
 test "the first cycle isn't used for a correction" {
   settings = Settings { ..at_rest, required_cycles: 1000, time_limit: 2m }
   tuner = experiment(Model { ..tank, rest_output: 55.0 }, settings)
@@ -160,4 +169,6 @@ test "the default tolerance allows for flips that fall between readings" {
   }
 
   expect 77s <= tuner.tuning().period <= 80s
+  Gains { kp, ki, kd, .. } = tuner.tuning().cautious
+  expect "{kp.to_fixed(2)}, {ki.to_fixed(3)}, {kd.to_fixed(1)}" == "7.59, 0.106, 144.0"
 }

@@ -138,23 +138,94 @@ fn Record.noise(self) -> F64 {
   (points.sum(((x, y)) => (y - mean_y - slope * (x - mean_x)).powi(2)) / (count - 2.0)).sqrt()
 }
 
-test "the noise is measured for its time and 20 readings, and each flip clears it" (
+// Whether the cycles all count, and their shapes scatter by more than is allowed.
+fn differ_in_shape(cycles: [Cycle], noise: F64) -> Bool {
+  for cycle in cycles {
+    if cycle.readings < 10 or cycle.changes < 8 { return false }
+    if cycle.height <= 4.0 * noise or cycle.height < 3.0 * cycle.finest_change { return false }
+  }
+
+  // A variance is half the mean square of the differences between pairs.
+  var squares = List<F64>()
+  for at, one in cycles {
+    for other in cycles[..at] {
+      for index in 0..4 {
+        squares.push((one.overtones[index] - other.overtones[index]).height().powi(2))
+      }
+    }
+  }
+
+  scatter = (mean(squares) / 2.0).sqrt()
+  share = if cycles.size == 2 { 0.025 } else { 0.04 }
+  scatter > share * mean(cycles.map(cycle => cycle.height))
+    and scatter > 6.0 * noise / mean(cycles.map(cycle => F64(cycle.readings))).sqrt()
+}
+
+fn mean(values: [F64]) -> F64 { values.sum() / F64(values.size) }
+
+// A hysteresis, which applies to the readings after `time`.
+data Change { time: Duration, hysteresis: F64 }
+
+// The hysteresis that the swing should have started with, and each change that it should have had.
+fn Record.changes(self) -> List<Change> {
+  required = @tuner.settings.required_cycles
+  noise = @noise()
+  flips = @flips()
+  first = max(4.0 * noise, @tuner.settings.min_hysteresis)
+  var changes: List<Change> = [Change { time: 0s, hysteresis: first }]
+  var ended = 0, disagreements = 0, last_flip = 0s
+  for at in @swing_start() + 1..@samples.size {
+    time = @samples[at].time
+    current = changes[changes.size - 1]
+    if flips.has(at) { last_flip = time }
+    ends_a_cycle = @shown.get(ended) is some(cycle) and cycle.start + cycle.period == time
+    if ends_a_cycle { ended += 1 }
+    latest = @shown[..ended].last_items(required)
+
+    if ends_a_cycle {
+      can_judge = latest.size == required and latest[0].start > current.time
+      disagreements = if can_judge and differ_in_shape(latest, noise) {
+        disagreements + 1
+      } else {
+        0
+      }
+
+      // The safety limits are 20 from the target.
+      height = mean(latest.map(cycle => cycle.height))
+      wider = min(max(3.0 * current.hysteresis, height / 4.0), 5.0)
+      if disagreements >= required + 3 and wider > current.hysteresis {
+        changes.push(Change { time, hysteresis: wider })
+      }
+    } else if current.hysteresis > first {
+      longest = latest.map(cycle => cycle.period).max() else panic("it was widened after a cycle")
+      if time - last_flip > longest * 3 { changes.push(Change { time, hysteresis: first }) }
+    }
+  }
+
+  changes
+}
+
+test "the noise is measured for its time and 20 readings, and each flip clears the hysteresis" (
   script: Script,
 ) {
   settings = script.settings()
   record = play(script)
   start = record.swing_start()
   expect start == max(19, record.samples.count(sample => sample.time < settings.noise_time))
+  changes = record.changes()
   if record.is_tuned() {
-    expect record.tuner.tuning().noise.is_near(record.noise(), 1e-9)
+    tuning = record.tuner.tuning()
+    expect tuning.noise.is_near(record.noise(), 1e-9)
+    expect tuning.hysteresis.is_near(changes[changes.size - 1].hysteresis, 1e-9)
+    expect changes.all(change => change.time < tuning.cycles[0].start)
   }
 
-  hysteresis = max(4.0 * record.noise(), settings.min_hysteresis)
   flips = record.flips()
   var direction = if record.samples[start].reading <= 60.0 { 1.0 } else { -1.0 }
   expect (record.samples[start].output - 40.0).sign() == direction * settings.effect.sign
   for at in start + 1..record.samples.size {
-    reading = record.samples[at].reading
+    Sample { time, reading, .. } = record.samples[at]
+    hysteresis = changes.last_where(change => change.time < time)?.hysteresis else panic("none yet")
     is_past = if direction > 0.0 {
       reading > 60.0 + hysteresis
     } else {
@@ -257,13 +328,19 @@ fn outputs_after(cycle: Cycle, permitted: Range) -> Range {
   Range { low: center - reach, high: center + reach }
 }
 
-test "the outputs move only after a lopsided cycle that's long enough to measure" (script: Script) {
+test "the outputs move only after a lopsided cycle that's long enough and had one hysteresis" (
+  script: Script,
+) {
   permitted = script.settings().permitted_outputs
   var expected = Range { low: max(30.0, permitted.low), high: 50.0 }
-  for cycle in play(script).shown {
+  record = play(script)
+  changes = record.changes()
+  for cycle in record.shown {
     expect cycle.outputs.low.is_near(expected.low, 1e-9)
     expect cycle.outputs.high.is_near(expected.high, 1e-9)
-    expected = outputs_after(cycle, permitted)
+    if not changes.any(change => cycle.start <= change.time < cycle.start + cycle.period) {
+      expected = outputs_after(cycle, permitted)
+    }
   }
 }
 

@@ -1,8 +1,8 @@
 // Sensors that smooth their readings, so that their noise wanders.
-import autotune { Range, Settings }
+import autotune { Range, Settings, Tuner }
 import random
 import ./margins { worst_peak }
-import ./process { Model, at_rest, experiment, spread_between, tick, tick_seconds }
+import ./process { Model, Process, at_rest, experiment, spread_between, tick, tick_seconds }
 
 // A water bath that's read once a second. Here a tick stands for a second, and a reading of 0 for
 // 60 degrees.
@@ -31,7 +31,8 @@ test "a bath whose sensor smooths its readings gets sound gains with the default
   var tuned = 0
   for seed in 0..200 {
     tuner = experiment(model, for_bath, u16(seed))
-    _ = tuner.tuning() catch :timed_out(_) { continue }
+    tuning = tuner.tuning() catch :timed_out(_) { continue }
+    expect 4.0 * tuning.noise <= tuning.hysteresis <= 5.0
     expect worst_peak(model, tuner) is some(peak) and peak < 2.0
     tuned += 1
   }
@@ -61,4 +62,77 @@ test "whatever its sensor's smoothing, a slow process needs no guess at min_hyst
   }
 
   expect refused == 0
+}
+
+const low_floor = Settings { ..for_bath, safe_readings: Range { low: -2.0, high: 20.0 } }
+
+test "the hysteresis stops a quarter of the way to the nearer safety limit" {
+  settings =
+    each(low_floor, Settings { ..for_bath, safe_readings: Range { low: -50.0, high: 2.0 } })
+  var tuned = 0
+  for seed in 0..200 {
+    tuning = experiment(bath, settings, u16(seed)).tuning() catch :timed_out(_) { continue }
+    expect tuning.hysteresis <= 0.5 or tuning.hysteresis == 4.0 * tuning.noise
+    tuned += 1
+  }
+
+  expect tuned > 0
+}
+
+test "a hysteresis that starts beyond that stays as it is" {
+  settings = Settings {
+    ..for_bath,
+    safe_readings: Range { low: -4.0, high: 4.0 },
+    min_hysteresis: 1.5,
+  }
+
+  for seed in 0..200 {
+    var process = Process.new(bath, 25.0, u16(seed)), tuner = Tuner.new(settings), now = 0s
+    while tuner.is_running() {
+      before = tuner.output()
+      reading = process.reading()
+      output = tuner.update(now, reading)
+      if before != 25.0 {
+        is_past = if before > 25.0 { reading > 1.5 } else { reading < -1.5 }
+        expect (output != before) == is_past
+      }
+
+      process.apply(output)
+      now += tick
+    }
+
+    expect tuner.tuning().hysteresis == 1.5
+  }
+}
+
+// `experiment` checks that it ends in time, with the original output.
+test "a dead heater gets no gains, however its sensor's noise wanders" {
+  for seed in 0..200 {
+    expect experiment(Model { ..bath, gain: 0.0 }, for_bath, u16(seed)).tuning() fails :timed_out(_)
+  }
+}
+
+test "the hysteresis that was found makes the next experiment quicker" {
+  var first_time = 0s, next_time = 0s
+  for seed in 0..20 {
+    first = experiment(bath, for_bath, u16(seed)).tuning()
+    settings = Settings { ..for_bath, min_hysteresis: first.hysteresis }
+    next = experiment(bath, settings, u16(seed + 20)).tuning()
+    expect next.hysteresis >= first.hysteresis
+    first_time += first.cycles[0].start
+    next_time += next.cycles[0].start
+  }
+
+  expect next_time * 2 < first_time
+}
+
+// Its reading can't get more than 10 from the target, but for the noise.
+test "a swing isn't left stalled by a hysteresis that its outputs can't reach" {
+  conveyor = Model { delay: 1.0, lags: [0.2], noise: 1.5, smoothing: 0.4 }
+  settings = Settings { ..at_rest, min_hysteresis: 6.0, noise_time: 10 * tick, time_limit: 5m }
+  for seed in 0..50 {
+    _ = experiment(conveyor, settings, u16(seed)).tuning() catch reason {
+      expect reason is :timed_out(obstacle) and obstacle != :no_crossing
+    }
+  }
 }
