@@ -136,3 +136,17 @@ test "a swing isn't left stalled by a hysteresis that its outputs can't reach" {
     }
   }
 }
+
+test "a bath that has too little room to widen is told about min_hysteresis" {
+  var refused = 0
+  for seed in 0..200 {
+    _ = experiment(bath, low_floor, u16(seed)).tuning() catch reason {
+      if reason is :timed_out(:lopsided | :shape_unsettled) {
+        expect "{reason}".contains("min_hysteresis")
+        refused += 1
+      }
+    }
+  }
+
+  expect refused > 0
+}
