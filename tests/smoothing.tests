@@ -2,7 +2,9 @@
 import autotune { Range, Settings, Tuner }
 import random
 import ./margins { worst_peak }
-import ./process { Model, Process, at_rest, experiment, spread_between, tick, tick_seconds }
+import ./process {
+  Model, Process, at_rest, draw_model, experiment, spread_between, tick, tick_seconds,
+}
 
 // A water bath that's read once a second. Here a tick stands for a second, and a reading of 0 for
 // 60 degrees.
@@ -149,4 +151,25 @@ test "a bath that has too little room to widen is told about min_hysteresis" {
   }
 
   expect refused > 0
+}
+
+test "whatever runs out of time only because of noise is told how to get a larger swing" {
+  settings = Settings { ..at_rest, noise_time: 10 * tick, time_limit: 5m }
+  var rng = random.new(1), refused = 0, misled = 0
+  for seed in 0..200 {
+    quiet = draw_model(edit rng)
+    height = experiment(quiet, settings).tuning().height catch _ { continue }
+    noise = height * spread_between(edit rng, 0.1, 1.0)
+    model = Model { ..quiet, noise, smoothing: spread_between(edit rng, 0.05, 1.0) }
+    tuner = experiment(model, settings, u16(seed))
+    _ = tuner.tuning() catch reason {
+      if reason is :timed_out(obstacle) and obstacle != :too_few_cycles {
+        refused += 1
+        if not ["step", "min_hysteresis"].any(name => "{reason}".contains(name)) { misled += 1 }
+      }
+    }
+  }
+
+  expect refused > 20
+  expect misled == 0
 }
