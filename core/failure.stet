@@ -48,7 +48,7 @@ table advice_for(obstacle: Obstacle) -> Str {
   :too_fast         => "read more often, or raise min_hysteresis"
   :lost_in_noise    => "use a larger step, or raise min_hysteresis"
   :too_coarse       => "set min_hysteresis to two of them, or have the sensor measure more often"
-  :lopsided         => "allow more time, or choose a target that's easier to hold"
+  :lopsided         => "allow more time, or choose a target that's easier to hold, or if noise may be the cause, raise min_hysteresis or step"
   :two_valued       => "set min_hysteresis to two of the sensor's steps, however small they are"
   :shape_unsettled  => "remove disturbances, or raise step or min_hysteresis"
   :period_unsettled => "remove disturbances, read more often, or raise step or tolerance"
