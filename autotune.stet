@@ -13,7 +13,7 @@ import ./core/cycles { History, support_gains }
 import ./core/failure
 import ./core/gains
 import ./core/noise { NoiseMeter }
-import ./core/relay { Relay, hysteresis_for }
+import ./core/relay { Relay, hysteresis_for, is_allowed_hysteresis }
 import ./core/settings as configuration
 import ./core/swing { Swing }
 import ./core/tuning { tuning_from }
@@ -50,6 +50,17 @@ pub type Tuner {
   claim if @stage is :swinging(swing) {
     is_allowed_hysteresis(swing.relay.hysteresis, swing.noise, @settings)
   }
+  claim if @stage is :tuned(found) {
+    is_allowed_hysteresis(found.hysteresis, found.noise, @settings)
+  }
+
+  // The hysteresis stays as it started at least until the earliest cycles have been refused.
+  claim if @stage is :swinging(swing) and @history.latest.size < @settings.required_cycles {
+    swing.changed_at == 0s
+  }
+  claim if @stage is :swinging(swing) and swing.changed_at == 0s {
+    swing.relay.hysteresis == max(4.0 * swing.noise, @settings.min_hysteresis)
+  }
   claim if @stage is :failed(:too_noisy(noise)) { not @settings.has_room_for(4.0 * noise) }
   claim if @is_running() and @times is some(times) {
     times.latest - times.first < @settings.time_limit
@@ -63,6 +74,7 @@ pub type Tuner {
   claim if @stage is :swinging(swing) {
     @times is not none
       and swing.has_reached(@elapsed())
+      and swing.changed_at <= @elapsed()
       and @history.completed <= @elapsed().micros()
   }
   claim @elapsed() >= 0s
@@ -140,6 +152,24 @@ pub fn Tuner.update(edit self, now: Duration, reading: F64) -> F64 {
       and if old @stage is :swinging(_) and @is_running() { identical(result, (old self).output()) }
   }
 
+  // `changed_at` is the time of the last reading that changed the hysteresis. Gains come only from
+  // cycles whose first flip was later than that, and with the hysteresis that has held since.
+  claim if old @stage is :swinging(before) and @stage is :swinging(after) {
+    identical(after.noise, before.noise)
+      and after.changed_at
+        == if after.relay.hysteresis == before.relay.hysteresis {
+          before.changed_at
+        } else {
+          now - start
+        }
+  }
+
+  claim if old @stage is :swinging(before) and @stage is :tuned(found) {
+    found.hysteresis == before.relay.hysteresis
+      and identical(found.noise, before.noise)
+      and every cycle in found.cycles { cycle.start > before.changed_at }
+  }
+
   // The noise is measured for its time and 20 readings, and no longer.
   claim if old @stage is :measuring_noise(before) and is_measured {
     if now - start < @settings.noise_time or before.count + 1 < 20 {
@@ -205,6 +235,13 @@ pub fn Tuner.tuning(self) -> Tuning fails Failure {
   }
 
   claim if succeeds { support_gains(result.cycles, @settings, result.noise) }
+  claim if succeeds {
+    is_allowed_hysteresis(result.hysteresis, result.noise, @settings)
+  }
+
+  claim if succeeds {
+    Settings { ..@settings, min_hysteresis: result.hysteresis }.mistake() is none
+  }
 
   claim if succeeds {
     result.follows_from_its_cycles(@settings) and result.is_safe_to_try(@settings)
@@ -330,19 +367,6 @@ spec fn Tuner.started(self) -> Duration? { @times?.first }
 // The time from the first reading to the latest, for claims.
 spec fn Tuner.elapsed(self) -> Duration {
   if @times is some(times) { times.latest - times.first } else { 0s }
-}
-
-// It's the larger of `min_hysteresis` and four times the noise, or else it's wider than that, and
-// at most a quarter of the way to either safety limit. Either way, it fits within those limits.
-pub spec fn is_allowed_hysteresis(hysteresis: F64, noise: F64, settings: Settings) -> Bool {
-  Settings { target, safe_readings, min_hysteresis, .. } = settings
-  hysteresis >= 4.0 * noise
-    and hysteresis >= min_hysteresis
-    and (hysteresis == 4.0 * noise
-      or hysteresis == min_hysteresis
-      or (hysteresis <= (target - safe_readings.low) / 4.0
-        and hysteresis <= (safe_readings.high - target) / 4.0))
-    and settings.has_room_for(hysteresis)
 }
 
 // There are as many cycles as required, they're consecutive, none is the first or is lopsided, and

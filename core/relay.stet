@@ -19,6 +19,19 @@ pub fn hysteresis_for(settings: Settings, noise: F64) -> F64 {
   max(hysteresis_per_noise * noise, settings.min_hysteresis)
 }
 
+// It's the larger of `min_hysteresis` and four times the noise, or else it's wider than that, and
+// at most a quarter of the way to either safety limit. Either way, it fits within those limits.
+pub spec fn is_allowed_hysteresis(hysteresis: F64, noise: F64, settings: Settings) -> Bool {
+  Settings { target, safe_readings, min_hysteresis, .. } = settings
+  hysteresis >= 4.0 * noise
+    and hysteresis >= min_hysteresis
+    and (hysteresis == 4.0 * noise
+      or hysteresis == min_hysteresis
+      or (hysteresis <= (target - safe_readings.low) / 4.0
+        and hysteresis <= (safe_readings.high - target) / 4.0))
+    and settings.has_room_for(hysteresis)
+}
+
 pub type Relay {
   pub readonly levels: Range,
   pub readonly hysteresis: F64,
@@ -66,7 +79,8 @@ pub fn Relay.widen(edit self, settings: Settings, height: F64) -> Bool {
   widest = min(settings.target - low, high - settings.target) / 4.0
   wider = min(max(widening_factor * @hysteresis, widened_per_height * height), widest)
 
-  is_wider = wider > @hysteresis
+  // There's always room for a quarter, but the prover can't follow rounding at every scale.
+  is_wider = wider > @hysteresis and settings.has_room_for(wider)
   if is_wider { @hysteresis = wider }
   is_wider
 }

@@ -1,7 +1,7 @@
 // Drives the relay, and cuts the readings that result into cycles.
 
 import ./cycles { Cycle, History, mean_height }
-import ./relay { Relay }
+import ./relay { Relay, is_allowed_hysteresis }
 import ./settings { Settings }
 import ./wave { Wave }
 
@@ -60,6 +60,7 @@ pub fn Swing.add(
   proved require @has_reached(time - 1us) and time > 0s
 
   claim @has_reached(time)
+  claim identical(@relay.hysteresis, old @relay.hysteresis)
 
   // Only a lopsided cycle that's long enough to measure, isn't the first, and had one hysteresis
   // throughout, moves the outputs.
@@ -121,6 +122,13 @@ pub fn Swing.widen_if_shapes_keep_disagreeing(
   time: Duration,
   history: History,
 ) {
+  claim if settings.mistake() is none
+      and is_allowed_hysteresis(old @relay.hysteresis, @noise, settings) {
+    is_allowed_hysteresis(@relay.hysteresis, @noise, settings)
+  }
+
+  claim identical(@relay.levels, old @relay.levels)
+
   if not history.has_unlike_shapes(settings, @noise, @changed_at) {
     @disagreements = 0
   } else if @disagreements < history.latest.size + spoiled_cycles {
@@ -133,6 +141,13 @@ pub fn Swing.widen_if_shapes_keep_disagreeing(
 // The two outputs may not carry the reading as far as a widened hysteresis, and the swing would
 // then never flip again.
 pub fn Swing.narrow_if_overdue(edit self, settings: Settings, time: Duration, history: History) {
+  claim if settings.mistake() is none
+      and is_allowed_hysteresis(old @relay.hysteresis, @noise, settings) {
+    is_allowed_hysteresis(@relay.hysteresis, @noise, settings)
+  }
+
+  claim identical(@relay.levels, old @relay.levels)
+
   last_flip = @last_flip() else return
   is_overdue = history.latest.all(cycle => time - last_flip > cycle.period * overdue_periods)
   if is_overdue and @relay.narrow(settings, @noise) { @changed_at = time }
