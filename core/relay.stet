@@ -85,12 +85,13 @@ pub fn Relay.widen(edit self, settings: Settings, height: F64) -> Bool {
   is_wider
 }
 
-// Goes back to the hysteresis that it started with, and says whether that's a change.
-pub fn Relay.narrow(edit self, settings: Settings, noise: F64) -> Bool {
-  first = hysteresis_for(settings, noise)
-  is_narrower = first < @hysteresis
-  if is_narrower { @hysteresis = first }
-  is_narrower
+pub fn Relay.is_widened(self, settings: Settings, noise: F64) -> Bool {
+  @hysteresis > hysteresis_for(settings, noise)
+}
+
+// Goes back to the hysteresis that it started with.
+pub fn Relay.narrow(edit self, settings: Settings, noise: F64) {
+  @hysteresis = hysteresis_for(settings, noise)
 }
 
 // Centers the levels on the mean output of a cycle that was high for the share `duty` of its time.

@@ -30,5 +30,9 @@ test "widening triples the hysteresis, or takes a quarter of the height, up to i
 
   var relay = Relay.new(oven, before, oven.target)
   expect relay.widen(oven, height) == (after != before) and relay.hysteresis == after
-  expect relay.narrow(oven, before / 4.0) == (after != before) and relay.hysteresis == before
+
+  noise = before / 4.0
+  expect relay.is_widened(oven, noise) == (after != before)
+  relay.narrow(oven, noise)
+  expect relay.hysteresis == before
 }

@@ -148,9 +148,12 @@ pub fn Swing.narrow_if_overdue(edit self, settings: Settings, time: Duration, hi
 
   claim identical(@relay.levels, old @relay.levels)
 
+  if not @relay.is_widened(settings, @noise) { return }
   last_flip = @last_flip() else return
-  is_overdue = history.latest.all(cycle => time - last_flip > cycle.period * overdue_periods)
-  if is_overdue and @relay.narrow(settings, @noise) { @changed_at = time }
+  if history.latest.all(cycle => time - last_flip > cycle.period * overdue_periods) {
+    @relay.narrow(settings, @noise)
+    @changed_at = time
+  }
 }
 
 // Whether the output has been still for the last quarter of the swing's time. Any experiment that
