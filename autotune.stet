@@ -164,6 +164,11 @@ pub fn Tuner.update(edit self, now: Duration, reading: F64) -> F64 {
         }
   }
 
+  // The hysteresis is never changed in place of offering gains.
+  claim if old @stage is :swinging(before) and @is_running() {
+    @history.obstacle(@settings, before.noise, before.changed_at) is not none
+  }
+
   claim if old @stage is :swinging(before) and @stage is :tuned(found) {
     found.hysteresis == before.relay.hysteresis
       and identical(found.noise, before.noise)
