@@ -18,7 +18,7 @@ None.
 - A reading exactly at a safety limit is safe. The limits apply from the first reading, so they have to allow for a cold start.
 - Noise is the standard deviation around a straight-line drift. It's measured for `noise_time`, and for at least 20 readings.
 - To flip the output, the reading has to pass the target by the hysteresis. That starts as four times the noise, or `min_hysteresis` if that's more. If that would reach a safety limit, the experiment ends before the output moves.
-- The latest `required_cycles` cycles are judged as each one ends. If their shapes disagree `required_cycles` + 3 times in a row, the hysteresis is widened, even if they're lopsided too. That run is broken by a cycle that doesn't count, and by a change of hysteresis.
+- The latest `required_cycles` cycles are judged as each one ends. If their shapes disagree `required_cycles` + 3 times in a row, the hysteresis is widened, even if they're lopsided too. That run is broken by a cycle that's too short, too low or too coarse to count, and by a change of hysteresis.
 - Widening triples the hysteresis, or takes it to a quarter of those cycles' mean height if that's more, but stops at rule 7's limit. One that's at or beyond that limit stays as it is.
 - If a widened hysteresis leaves the output still for more than three times the longest of the latest cycles, it goes back to what it started as. It may then be widened again.
 - A cycle in which the hysteresis changes, even at the flip that begins it, isn't used for gains or for corrections. While it's among the latest cycles, their shapes don't count as agreeing.
