@@ -1,6 +1,7 @@
 # Notes
 ## Open questions
-None.
+- Should a trial ignore a reading that's outside the band if its time is repeated? The controller only checks such a reading for safety, but rule 10 promises that the readings really stayed within the band. For now it breaks the stretch, which is the safer choice, and counts for nothing else.
+- Should a stretch's mean output be weighted by time? For now each reading's output counts once. That only matters if the readings are unevenly spaced.
 
 ## Rules that must always hold
 1. I'm never told to set an output outside the range that I permitted.
@@ -11,8 +12,12 @@ None.
 6. Either choice of gains brings my process to its target and holds it there. That leaves out a process that runs away by itself, one that rings for a long time (a damping ratio under about 0.25), a sensor that clips and a disturbance that repeats. It includes a process that just drifts, and one that first moves the wrong way. With noise it's very likely, and not certain.
 7. The tuner never widens its hysteresis beyond a quarter of the way from my target to my nearer safety limit, and never uses less than it started with.
 8. I'm offered gains only from consecutive cycles that agree by the rules below, however the hysteresis has changed, and that all ran with the hysteresis that I'm shown. So did the flip that began the first of them.
+9. Neither a controller nor a trial ever gives an output outside my range. An unsafe reading stops either at once and for good, with my original output.
+10. A trial ends by my time limit, and passes only if my readings really stayed within my band of each target, in turn, for three periods.
+11. While a trial runs, its outputs are exactly those that the controller gives for the same readings and targets.
 
 ## Other rules
+### The experiment
 - Refusing is better than gains that may ring, so long as the advice leads to gains.
 - The experiment starts with its first reading. A time that goes backward ends it. A reading at a repeated time is only checked for safety.
 - A reading exactly at a safety limit is safe. The limits apply from the first reading, so they have to allow for a cold start.
@@ -33,3 +38,18 @@ None.
 - A swing with teeth or spikes, as from a process that first moves the wrong way, gets much less integral action than a square one.
 - `holding_output` is the cycles' mean output, kept within the permitted range.
 - A process that can't be tuned keeps swinging until the time limit. The reason is "no crossing" if the output was still for the last quarter of the swing's time, and otherwise it's what was wrong with the latest cycles.
+
+### The controller
+- Before its first reading, its output is the starting output. A new target changes the output only from the next reading at a later time, and doesn't restart a controller that has stopped.
+- Each reading's error counts for the whole time since the reading before. The filter closes the share `gap / (filter_time + gap)` of its distance to each reading, so it's stable at any spacing.
+- The integral moves until the output reaches an end of its range, and no further. It isn't pulled back if the other terms take the output past that end.
+- An output that overflows to infinity is cut to the permitted range like any other. Only a NaN stops the controller.
+- It checks all of the settings, even those that only the experiment uses.
+
+### The trial
+- The first leg begins at the first reading. The reading that settles a leg belongs to that leg alone, and so does its output, so the next leg counts ringing and overshoot afresh from the reading after.
+- A stretch's outputs are the controller's for each of its readings. That includes the trial's last reading, though that call returns the original output.
+- Overshoot is measured over the whole leg, including its stretch.
+- Readings within the band, and outputs between the ends of their range, don't reset the count toward ringing.
+- If one reading could end a trial in several ways, whatever stops the controller comes first, then the time limit, then ringing, and passing comes last.
+- When time runs out, the output that's judged to be at an end of its range is the one that was being applied until then.
