@@ -9,10 +9,12 @@ pub module
 // A panic in mid-swing would leave the caller's output where it was.
 must not panic
 
+import ./core/controller
 import ./core/cycles { History, support_gains }
 import ./core/failure
 import ./core/gains
 import ./core/noise { NoiseMeter }
+import ./core/refusal
 import ./core/relay { Relay, hysteresis_for, is_allowed_hysteresis }
 import ./core/settings as configuration
 import ./core/swing { Swing }
@@ -29,6 +31,9 @@ pub type Cycle = cycles.Cycle
 pub type Harmonic = wave.Harmonic
 pub type Failure = failure.Failure
 pub type Obstacle = failure.Obstacle
+pub type Controller = controller.Controller
+pub type Stop = controller.Stop
+pub type Refusal = refusal.Refusal
 
 type Stage = measuring_noise(NoiseMeter) | swinging(Swing) | tuned(Tuning) | failed(Failure)
 

@@ -1,5 +1,6 @@
 // Values that the tests of several modules start from.
 import ./cycles { Cycle }
+import ./gains { Gains }
 import ./settings { Range, Settings }
 import ./wave { Harmonic }
 
@@ -12,6 +13,11 @@ pub const oven = Settings {
   time_limit: 1h,
   tolerance: 0.05,
 }
+
+// For a controller or a trial. Its original output differs from the 40 that those start from.
+pub const heater = Settings { ..oven, original_output: 30.0, step: 20.0 }
+
+pub const plain_gains = Gains { kp: 2.0, ki: 0.1, kd: 0.0, filter_time: 0s }
 
 pub const steady = Cycle {
   number: 2,

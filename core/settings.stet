@@ -6,6 +6,9 @@ pub data Range { low: F64, high: F64 }
 // This is false for a NaN.
 pub fn Range.has(self, value: F64) -> Bool { @low <= value <= @high }
 
+// Whether the value is strictly between the ends.
+pub fn Range.surrounds(self, value: F64) -> Bool { @low < value < @high }
+
 fn Range.is_valid(self) -> Bool { @low.is_finite() and @high.is_finite() and @low < @high }
 
 // What more output does to the reading. A heater raises it, and a cooler lowers it.

@@ -1,0 +1,33 @@
+// Why a controller can't be made from what it was given.
+
+import ./gains { Gains }
+import ./settings { BadSetting, Settings }
+
+// Each case is named after what's wrong.
+pub type Refusal = setting(BadSetting) | starting_output | kp | ki | kd | filter_time
+
+pub Refusal is Shown {
+  fn text(self) -> Text {
+    match self {
+      :setting(mistake) => "{mistake}"
+      :starting_output => "the starting output must be within permitted_outputs"
+      :kp => "kp must be finite, and above 0 if effect is raises or below 0 if it's lowers"
+      :ki => "ki must be finite, and either 0 or of the same sign as kp"
+      :kd => "kd must be finite, and either 0 or of the same sign as kp"
+      :filter_time => "filter_time must be 0 or more"
+    }
+  }
+}
+
+// Each test says what's right and is then negated, so that a NaN fails it.
+pub fn controller_refusal(settings: Settings, gains: Gains, starting_output: F64) -> Refusal? {
+  if settings.mistake() is some(mistake) { return :setting(mistake) }
+  if not settings.permitted_outputs.has(starting_output) { return :starting_output }
+
+  sign = settings.effect.sign
+  if not (gains.kp.is_finite() and gains.kp * sign > 0.0) { return :kp }
+  if not (gains.ki.is_finite() and gains.ki * sign >= 0.0) { return :ki }
+  if not (gains.kd.is_finite() and gains.kd * sign >= 0.0) { return :kd }
+  if gains.filter_time < 0s { return :filter_time }
+  none
+}
