@@ -1,0 +1,47 @@
+// A simulated oven, which shares no code with the package.
+import autotune { Range, Settings, Tuner, Tuning }
+import random
+
+pub const oven_settings = Settings {
+  target: 180.0,
+  safe_readings: Range { low: 150.0, high: 200.0 },
+  original_output: 50.0,
+  permitted_outputs: Range { low: 0.0, high: 100.0 },
+  step: 15.0,
+  time_limit: 2h,
+}
+
+pub type Oven {
+  element: F64,
+  air: F64,
+  // What a perfect sensor would read.
+  pub readonly temperature: F64,
+  pub readonly now: Duration = 0s,
+  rng: random.Rng,
+}
+
+// Starts as if `output` had been applied for a long time.
+pub fn Oven.new(output: F64, seed: Int) -> Oven {
+  settled = 20.0 + 3.0 * output
+  Oven { element: settled, air: settled, temperature: settled, rng: random.new(u16(seed)) }
+}
+
+pub fn Oven.reading(edit self) -> F64 { @temperature + 0.05 * @rng.normal() }
+
+// Runs for one second.
+pub fn Oven.apply(edit self, output: F64) {
+  @element += (20.0 + 3.0 * output - @element) / 40.0
+  @air += (@element - @air) / 300.0
+  @temperature += (@air - @temperature) / 15.0
+  @now += 1s
+}
+
+pub fn Oven.tune(edit self) -> Tuning {
+  var tuner = Tuner.new(oven_settings)
+  while tuner.is_running() {
+    reading = @reading()
+    @apply(tuner.update(@now, reading))
+  }
+
+  tuner.tuning()
+}
