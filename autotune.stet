@@ -13,11 +13,13 @@ import ./core/controller
 import ./core/cycles { History, support_gains }
 import ./core/failure
 import ./core/gains
+import ./core/leg
 import ./core/noise { NoiseMeter }
 import ./core/refusal
 import ./core/relay { Relay, hysteresis_for, is_allowed_hysteresis }
 import ./core/settings as configuration
 import ./core/swing { Swing }
+import ./core/trial
 import ./core/tuning { tuning_from }
 import ./core/wave
 
@@ -34,6 +36,11 @@ pub type Obstacle = failure.Obstacle
 pub type Controller = controller.Controller
 pub type Stop = controller.Stop
 pub type Refusal = refusal.Refusal
+pub type Trial = trial.Trial
+pub type Leg = leg.Leg
+pub type SettledLeg = leg.SettledLeg
+pub type TrialFailure = trial.TrialFailure
+pub type TrialReason = trial.TrialReason
 
 type Stage = measuring_noise(NoiseMeter) | swinging(Swing) | tuned(Tuning) | failed(Failure)
 

@@ -76,6 +76,9 @@ pub fn Controller.output(self) -> F64 {
   if @is_running() { @latest_output } else { @settings.original_output }
 }
 
+// The time of the latest reading that was used.
+internal fn Controller.latest_time(self) -> Duration? { @pid.latest_time }
+
 // Works out the output for a reading, or returns the reason to stop.
 fn Controller.follow(edit self, now: Duration, reading: F64) -> Stop? {
   if not @settings.safe_readings.has(reading) { return :unsafe_reading(reading) }

@@ -12,6 +12,14 @@ pub table Leg | description: Str {
   third       | "back at the target"
 }
 
+pub fn Leg.next(self) -> Leg? {
+  match self {
+    :first => :second
+    :second => :third
+    :third => none
+  }
+}
+
 pub data SettledLeg {
   leg: Leg,
   target: F64,

@@ -1,20 +1,34 @@
-// Why a controller can't be made from what it was given.
+// Why a controller or a trial can't be made from what it was given.
 
 import ./gains { Gains }
-import ./settings { BadSetting, Settings }
+import ./leg { Leg, Plan }
+import ./settings { BadSetting, Range, Settings }
 
 // Each case is named after what's wrong.
-pub type Refusal = setting(BadSetting) | starting_output | kp | ki | kd | filter_time
+pub type Refusal =
+  | setting(BadSetting)
+  | starting_output
+  | kp
+  | ki
+  | kd
+  | filter_time
+  | band
+  | move
+  | unsafe_band
 
 pub Refusal is Shown {
   fn text(self) -> Text {
     match self {
       :setting(mistake) => "{mistake}"
-      :starting_output => "the starting output must be within permitted_outputs"
+      :starting_output => "the starting or holding output must be within permitted_outputs"
       :kp => "kp must be finite, and above 0 if effect is raises or below 0 if it's lowers"
       :ki => "ki must be finite, and either 0 or of the same sign as kp"
       :kd => "kd must be finite, and either 0 or of the same sign as kp"
       :filter_time => "filter_time must be 0 or more"
+      :band => "band must be above 0, and at least four times the tuning's noise"
+      :move => "move must be more than twice band, up or down"
+      :unsafe_band =>
+        "the bands around target and target + move must lie strictly within safe_readings"
     }
   }
 }
@@ -29,5 +43,16 @@ pub fn controller_refusal(settings: Settings, gains: Gains, starting_output: F64
   if not (gains.ki.is_finite() and gains.ki * sign >= 0.0) { return :ki }
   if not (gains.kd.is_finite() and gains.kd * sign >= 0.0) { return :kd }
   if gains.filter_time < 0s { return :filter_time }
+  none
+}
+
+pub fn plan_refusal(plan: Plan, noise: F64, safe_readings: Range) -> Refusal? {
+  if not (plan.band > 0.0 and plan.band >= 4.0 * noise) { return :band }
+  if not (plan.move.abs() > 2.0 * plan.band) { return :move }
+  for leg in [Leg.first, Leg.second] {
+    Range { low, high } = plan.band_of(leg)
+    if not (safe_readings.surrounds(low) and safe_readings.surrounds(high)) { return :unsafe_band }
+  }
+
   none
 }

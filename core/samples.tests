@@ -2,6 +2,7 @@
 import ./cycles { Cycle }
 import ./gains { Gains }
 import ./settings { Range, Settings }
+import ./tuning { Tuning }
 import ./wave { Harmonic }
 
 pub const oven = Settings {
@@ -18,6 +19,17 @@ pub const oven = Settings {
 pub const heater = Settings { ..oven, original_output: 30.0, step: 20.0 }
 
 pub const plain_gains = Gains { kp: 2.0, ki: 0.1, kd: 0.0, filter_time: 0s }
+
+pub const plain_tuning = Tuning {
+  cautious: plain_gains,
+  brisk: plain_gains,
+  cycles: [],
+  period: 100s,
+  height: 2.0,
+  holding_output: 40.0,
+  noise: 0.1,
+  hysteresis: 0.4,
+}
 
 pub const steady = Cycle {
   number: 2,

@@ -9,6 +9,8 @@ pub fn Range.has(self, value: F64) -> Bool { @low <= value <= @high }
 // Whether the value is strictly between the ends.
 pub fn Range.surrounds(self, value: F64) -> Bool { @low < value < @high }
 
+pub fn Range.ends_at(self, value: F64) -> Bool { value == @low or value == @high }
+
 fn Range.is_valid(self) -> Bool { @low.is_finite() and @high.is_finite() and @low < @high }
 
 // What more output does to the reading. A heater raises it, and a cooler lowers it.

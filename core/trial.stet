@@ -1,0 +1,117 @@
+// Tries gains on the caller's process, by running the controller through three legs: at the target,
+// at a moved target, and back again.
+
+import ./controller { Controller, Stop }
+import ./gains { Gains }
+import ./leg { Leg, LegMeter, Plan, SettledLeg }
+import ./refusal { Refusal, plan_refusal }
+import ./settings { Settings }
+import ./tuning { Tuning }
+
+// Why a trial hasn't passed, and in which leg.
+pub data TrialFailure { leg: Leg, reason: TrialReason }
+
+pub type TrialReason =
+  // The trial hasn't ended yet.
+  | still_running
+  | stopped(Stop)
+  | timed_out
+  // Time ran out with the output at an end of its range.
+  | timed_out_at_an_end
+
+pub TrialFailure is Shown {
+  fn text(self) -> Text { "in the {@leg.name} leg, {@leg.description}, {@reason}" }
+}
+
+pub TrialReason is Shown {
+  fn text(self) -> Text {
+    match self {
+      :still_running => "the trial is still running"
+      :stopped(stop) => "{stop}"
+      :timed_out => "time ran out before the reading settled: allow more time or a wider band, remove disturbances, or use gentler gains if the reading kept swinging"
+      :timed_out_at_an_end => "time ran out with the output at an end of its range: check the sensor and effect, or choose a target and a move that the output can reach"
+    }
+  }
+}
+
+type Stage = watching(LegMeter) | passed | failed(TrialFailure)
+
+// One trial, which starts with its first reading.
+pub type Trial {
+  controller: Controller,
+  plan: Plan,
+  stage: Stage,
+  // When the first reading was taken, by the caller's clock.
+  started: Duration? = none,
+  settled: List<SettledLeg> = [],
+}
+
+// The gains needn't be the tuning's own. It gives the starting output, the period and the noise.
+pub fn Trial.new(settings: Settings, tuning: Tuning, gains: Gains, move: F64, band: F64) -> Trial
+    fails Refusal {
+  controller = Controller.new(settings, gains, tuning.holding_output)
+  plan = Plan { target: settings.target, move, band, period: tuning.period }
+  if plan_refusal(plan, tuning.noise, settings.safe_readings) is some(refusal) { fail refusal }
+  Trial { controller, plan, stage: :watching(LegMeter.new(:first, 0s)) }
+}
+
+// Takes a reading, and returns the output to apply until the next one. `now` is the time of the
+// reading, counted from any fixed moment. The call that ends the trial returns the original output,
+// and so does every call after it.
+pub fn Trial.update(edit self, now: Duration, reading: F64) -> F64 {
+  if @stage is :watching(meter) { @stage = @follow(meter, now, reading) }
+  @output()
+}
+
+// Ends the trial if it's still running, and returns the original output.
+pub fn Trial.cancel(edit self) -> F64 {
+  if @stage is :watching(meter) { @stage = failure_in(meter.leg, :stopped(:canceled)) }
+  @output()
+}
+
+pub fn Trial.is_running(self) -> Bool { @stage is :watching(_) }
+
+// The output that should be applied now.
+pub fn Trial.output(self) -> F64 {
+  if @is_running() { @controller.output() } else { @controller.settings.original_output }
+}
+
+// Returns the three legs if the trial passed, or fails with the reason that it didn't.
+pub fn Trial.verdict(self) -> [SettledLeg] fails TrialFailure {
+  match @stage {
+    :watching(meter) => fail TrialFailure { leg: meter.leg, reason: :still_running }
+    :passed => @settled
+    :failed(failure) => fail failure
+  }
+}
+
+// The legs that have settled so far, in order. They can still be read after a failure.
+pub fn Trial.settled_legs(self) -> [SettledLeg] { @settled }
+
+// Gives a reading to the controller and the leg's meter, and returns the stage that follows.
+fn Trial.follow(edit self, take meter: LegMeter, now: Duration, reading: F64) -> Stage {
+  Settings { permitted_outputs, time_limit, .. } = @controller.settings
+  started = @started else now
+  @started = started
+  elapsed = now - started
+  is_repeat = @controller.latest_time() == now
+  was_at_an_end = permitted_outputs.ends_at(@controller.output())
+
+  output = @controller.update(now, reading)
+  if @controller.stop_reason is some(stop) { return failure_in(meter.leg, :stopped(stop)) }
+  if elapsed >= time_limit {
+    return failure_in(meter.leg, if was_at_an_end { :timed_out_at_an_end } else { :timed_out })
+  }
+
+  if is_repeat {
+    meter.add_repeat(@plan, reading)
+    return :watching(meter)
+  }
+
+  @settled.push(meter.add(@plan, elapsed, reading, output) else return :watching(meter))
+  next = meter.leg.next() else return :passed
+  @controller.set_target(@plan.target_of(next)) catch _ { panic("each leg's band is safe") }
+  :watching(LegMeter.new(next, elapsed))
+}
+
+fn failure_in(leg: Leg, reason: TrialReason) -> Stage { :failed(TrialFailure { leg, reason }) }
