@@ -5,6 +5,7 @@ import ./controller { Controller, Stop }
 import ./gains { Gains }
 import ./leg { Leg, LegMeter, Plan, SettledLeg }
 import ./refusal { Refusal, plan_refusal }
+import ./ringing { RingingMeter }
 import ./settings { Settings }
 import ./tuning { Tuning }
 
@@ -15,6 +16,8 @@ pub type TrialReason =
   // The trial hasn't ended yet.
   | still_running
   | stopped(Stop)
+  // The reading kept crossing the band, or the output kept going from end to end of its range.
+  | ringing
   | timed_out
   // Time ran out with the output at an end of its range.
   | timed_out_at_an_end
@@ -28,6 +31,7 @@ pub TrialReason is Shown {
     match self {
       :still_running => "the trial is still running"
       :stopped(stop) => "{stop}"
+      :ringing => "the loop was ringing: use gentler gains, or if noise is the cause, a longer filter_time or a wider band"
       :timed_out => "time ran out before the reading settled: allow more time or a wider band, remove disturbances, or use gentler gains if the reading kept swinging"
       :timed_out_at_an_end => "time ran out with the output at an end of its range: check the sensor and effect, or choose a target and a move that the output can reach"
     }
@@ -44,6 +48,8 @@ pub type Trial {
   // When the first reading was taken, by the caller's clock.
   started: Duration? = none,
   settled: List<SettledLeg> = [],
+  // This starts afresh with each leg.
+  ringing: RingingMeter = RingingMeter.new(),
 }
 
 // The gains needn't be the tuning's own. It gives the starting output, the period and the noise.
@@ -108,9 +114,13 @@ fn Trial.follow(edit self, take meter: LegMeter, now: Duration, reading: F64) ->
     return :watching(meter)
   }
 
+  @ringing.add(reading, @plan.band_of(meter.leg), output, permitted_outputs)
+  if @ringing.is_ringing() { return failure_in(meter.leg, :ringing) }
+
   @settled.push(meter.add(@plan, elapsed, reading, output) else return :watching(meter))
   next = meter.leg.next() else return :passed
   @controller.set_target(@plan.target_of(next)) catch _ { panic("each leg's band is safe") }
+  @ringing = RingingMeter.new()
   :watching(LegMeter.new(next, elapsed))
 }
 

@@ -91,6 +91,45 @@ test "whatever stops the controller ends the trial" {
   expect trial.settled_legs().size == 1
 }
 
+test "a reading that crosses the band six times is ringing, even if it pauses within it" {
+  (readings, expected) = each(([61.0, 59.0, 61.0, 59.0], 6s), ([59.4, 60.0, 60.0, 60.6], 12s))
+  var trial = planned()
+  expect ends_at(edit trial, second => readings[second % 4]) == expected
+  expect trial.verdict() fails TrialFailure { leg: :first, reason: :ringing }
+}
+
+test "a reading that goes from edge to edge, or leaves the band on one side, isn't ringing" {
+  readings = each([59.5, 60.5], [59.5, 61.0], [59.0, 60.5])
+  var trial = planned()
+  for second in 0..100 { _ = trial.update(second * 1s, readings[second % 2]) }
+  expect trial.is_running()
+}
+
+const violent = Gains { ..plain_gains, kp: 1000.0, ki: 0.0 }
+
+test "an output that goes from end to end six times is ringing, even as the leg would settle" {
+  first_swing = each(0, 294)
+  var trial = planned(gains: violent)
+  end = ends_at(edit trial, second => {
+    if second < first_swing { 60.0 } else if second % 2 == 0 { 60.1 } else { 59.9 }
+  })
+
+  expect end == first_swing * 1s + 6s and trial.settled_legs().is_empty()
+  expect trial.verdict() fails TrialFailure { leg: :first, reason: :ringing }
+}
+
+test "five swings of the reading and five of the output are allowed in each leg" {
+  var trial = planned(gains: violent), now = 0s
+  for target in [60.0, 65.0, 60.0] {
+    for count in 0..307 {
+      _ = trial.update(now, target + if count >= 6 { 0.0 } else { (-1.0).powi(count) })
+      now += 1s
+    }
+  }
+
+  expect trial.verdict().map(it => it.settling_time) == [6s, 7s, 7s]
+}
+
 test "it refuses what the controller does" {
   expect planned(gains: Gains { ..plain_gains, kp: -2.0 }) fails :kp
   expect Trial.new(
