@@ -5,7 +5,7 @@
 
 import ./gains { Gains }
 import ./pid { Pid }
-import ./refusal { Refusal, controller_refusal }
+import ./refusal { Refusal, can_control, controller_refusal }
 import ./settings { Settings }
 
 // Why a controller stopped.
@@ -37,9 +37,21 @@ pub type Controller {
   pid: Pid,
   latest_output: F64,
 }
+  claim @settings.mistake() is none
+  claim @settings.permitted_outputs.has(@latest_output)
+  claim @settings.safe_readings.low < @target < @settings.safe_readings.high
 
 pub fn Controller.new(settings: Settings, gains: Gains, starting_output: F64) -> Controller
     fails Refusal {
+  claim succeeds == can_control(settings, gains, starting_output)
+  claim if succeeds {
+    result.is_running()
+      and identical(result.settings, settings)
+      and result.target == settings.target
+      and result.output() == starting_output
+      and result.latest_time() is none
+  }
+
   if controller_refusal(settings, gains, starting_output) is some(refusal) { fail refusal }
   Controller {
     settings,
@@ -53,18 +65,45 @@ pub fn Controller.new(settings: Settings, gains: Gains, starting_output: F64) ->
 // reading, counted from any fixed moment. The call that stops the controller returns the original
 // output, and so does every call after it.
 pub fn Controller.update(edit self, now: Duration, reading: F64) -> F64 {
+  claim never panics
+  claim terminates
+  claim result == @output()
+  claim identical(@settings, old @settings) and identical(@target, old @target)
+  claim if not (old self).is_running() { identical(self, old self) }
+
+  spec limits = old @settings.safe_readings
+  spec is_safe = limits.low <= reading <= limits.high
+  spec latest = (old self).latest_time()
+  claim if is_safe and latest == now { identical(self, old self) }
+  claim if (old self).is_running() {
+    if not is_safe {
+      @stop_reason is some(:unsafe_reading(given)) and identical(given, reading)
+    } else if now < (latest else now) {
+      @stop_reason is some(:clock_went_backward)
+    } else {
+      @latest_time() == now and @stop_reason is none | some(:not_a_number)
+    }
+  }
+
   if @is_running() { @stop_reason = @follow(now, reading) }
   @output()
 }
 
 // The new target applies from the next reading. If it's refused, the old one stays.
 pub fn Controller.set_target(edit self, target: F64) fails Refusal {
+  claim succeeds == (@settings.safe_readings.low < target < @settings.safe_readings.high)
+  claim identical(self, if succeeds { Controller { ..old self, target } } else { old self })
+
   if not @settings.safe_readings.surrounds(target) { fail :setting(:target) }
   @target = target
 }
 
 // Stops the controller if it's still running, and returns the original output.
 pub fn Controller.cancel(edit self) -> F64 {
+  claim not @is_running() and result == @settings.original_output
+  claim identical(@settings, old @settings)
+  claim if not (old self).is_running() { identical(self, old self) }
+
   if @is_running() { @stop_reason = :canceled }
   @output()
 }
@@ -73,6 +112,9 @@ pub fn Controller.is_running(self) -> Bool { @stop_reason is none }
 
 // The output that should be applied now.
 pub fn Controller.output(self) -> F64 {
+  claim @settings.permitted_outputs.low <= result <= @settings.permitted_outputs.high
+  claim if not @is_running() { result == @settings.original_output }
+
   if @is_running() { @latest_output } else { @settings.original_output }
 }
 

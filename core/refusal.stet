@@ -2,7 +2,7 @@
 
 import ./gains { Gains }
 import ./leg { Leg, Plan }
-import ./settings { BadSetting, Range, Settings }
+import ./settings { BadSetting, Effect, Range, Settings }
 
 // Each case is named after what's wrong.
 pub type Refusal =
@@ -38,12 +38,16 @@ pub fn controller_refusal(settings: Settings, gains: Gains, starting_output: F64
   if settings.mistake() is some(mistake) { return :setting(mistake) }
   if not settings.permitted_outputs.has(starting_output) { return :starting_output }
 
-  sign = settings.effect.sign
-  if not (gains.kp.is_finite() and gains.kp * sign > 0.0) { return :kp }
-  if not (gains.ki.is_finite() and gains.ki * sign >= 0.0) { return :ki }
-  if not (gains.kd.is_finite() and gains.kd * sign >= 0.0) { return :kd }
+  if not suits(gains.kp, settings.effect) or gains.kp == 0.0 { return :kp }
+  if not suits(gains.ki, settings.effect) { return :ki }
+  if not suits(gains.kd, settings.effect) { return :kd }
   if gains.filter_time < 0s { return :filter_time }
   none
+}
+
+// Whether a gain is finite, and doesn't push the reading away from its target.
+fn suits(gain: F64, effect: Effect) -> Bool {
+  gain.is_finite() and if effect == :raises { gain >= 0.0 } else { gain <= 0.0 }
 }
 
 pub fn plan_refusal(plan: Plan, noise: F64, safe_readings: Range) -> Refusal? {
@@ -55,4 +59,19 @@ pub fn plan_refusal(plan: Plan, noise: F64, safe_readings: Range) -> Refusal? {
   }
 
   none
+}
+
+// What a controller needs, for claims.
+pub spec fn can_control(settings: Settings, gains: Gains, starting_output: F64) -> Bool {
+  Gains { kp, ki, kd, filter_time } = gains
+  settings.mistake() is none
+    and settings.permitted_outputs.low <= starting_output <= settings.permitted_outputs.high
+    and filter_time >= 0s
+    and kp.is_finite()
+    and ki.is_finite()
+    and kd.is_finite()
+    and match settings.effect {
+      :raises => kp > 0.0 and ki >= 0.0 and kd >= 0.0
+      :lowers => kp < 0.0 and ki <= 0.0 and kd <= 0.0
+    }
 }
