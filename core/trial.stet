@@ -38,17 +38,18 @@ pub TrialReason is Shown {
   }
 }
 
-type Stage = watching(LegMeter) | passed | failed(TrialFailure)
+type Stage = running | passed | failed(TrialReason)
 
 // One trial, which starts with its first reading.
 pub type Trial {
   controller: Controller,
   plan: Plan,
-  stage: Stage,
+  stage: Stage = :running,
   // When the first reading was taken, by the caller's clock.
   started: Duration? = none,
   settled: List<SettledLeg> = [],
-  // This starts afresh with each leg.
+  // These two start afresh with each leg.
+  meter: LegMeter = LegMeter.new(:first, 0s),
   ringing: RingingMeter = RingingMeter.new(),
 }
 
@@ -58,24 +59,24 @@ pub fn Trial.new(settings: Settings, tuning: Tuning, gains: Gains, move: F64, ba
   controller = Controller.new(settings, gains, tuning.holding_output)
   plan = Plan { target: settings.target, move, band, period: tuning.period }
   if plan_refusal(plan, tuning.noise, settings.safe_readings) is some(refusal) { fail refusal }
-  Trial { controller, plan, stage: :watching(LegMeter.new(:first, 0s)) }
+  Trial { controller, plan }
 }
 
 // Takes a reading, and returns the output to apply until the next one. `now` is the time of the
 // reading, counted from any fixed moment. The call that ends the trial returns the original output,
 // and so does every call after it.
 pub fn Trial.update(edit self, now: Duration, reading: F64) -> F64 {
-  if @stage is :watching(meter) { @stage = @follow(meter, now, reading) }
+  if @is_running() { @follow(now, reading) }
   @output()
 }
 
 // Ends the trial if it's still running, and returns the original output.
 pub fn Trial.cancel(edit self) -> F64 {
-  if @stage is :watching(meter) { @stage = failure_in(meter.leg, :stopped(:canceled)) }
+  if @is_running() { @stage = :failed(:stopped(:canceled)) }
   @output()
 }
 
-pub fn Trial.is_running(self) -> Bool { @stage is :watching(_) }
+pub fn Trial.is_running(self) -> Bool { @stage is :running }
 
 // The output that should be applied now.
 pub fn Trial.output(self) -> F64 {
@@ -85,17 +86,17 @@ pub fn Trial.output(self) -> F64 {
 // Returns the three legs if the trial passed, or fails with the reason that it didn't.
 pub fn Trial.verdict(self) -> [SettledLeg] fails TrialFailure {
   match @stage {
-    :watching(meter) => fail TrialFailure { leg: meter.leg, reason: :still_running }
+    :running => fail TrialFailure { leg: @meter.leg, reason: :still_running }
     :passed => @settled
-    :failed(failure) => fail failure
+    :failed(reason) => fail TrialFailure { leg: @meter.leg, reason }
   }
 }
 
 // The legs that have settled so far, in order. They can still be read after a failure.
 pub fn Trial.settled_legs(self) -> [SettledLeg] { @settled }
 
-// Gives a reading to the controller and the leg's meter, and returns the stage that follows.
-fn Trial.follow(edit self, take meter: LegMeter, now: Duration, reading: F64) -> Stage {
+// Gives a reading to the controller, and then to the leg's meters unless it ends the trial.
+fn Trial.follow(edit self, now: Duration, reading: F64) {
   Settings { permitted_outputs, time_limit, .. } = @controller.settings
   started = @started else now
   @started = started
@@ -104,24 +105,27 @@ fn Trial.follow(edit self, take meter: LegMeter, now: Duration, reading: F64) ->
   was_at_an_end = permitted_outputs.ends_at(@controller.output())
 
   output = @controller.update(now, reading)
-  if @controller.stop_reason is some(stop) { return failure_in(meter.leg, :stopped(stop)) }
-  if elapsed >= time_limit {
-    return failure_in(meter.leg, if was_at_an_end { :timed_out_at_an_end } else { :timed_out })
+  if @controller.stop_reason is some(stop) {
+    @stage = :failed(:stopped(stop))
+  } else if elapsed >= time_limit {
+    @stage = :failed(if was_at_an_end { :timed_out_at_an_end } else { :timed_out })
+  } else if is_repeat {
+    @meter.add_repeat(@plan, reading)
+  } else {
+    @ringing.add(reading, @plan.band_of(@meter.leg), output, permitted_outputs)
+    if @ringing.is_ringing() {
+      @stage = :failed(:ringing)
+      return
+    }
+
+    @settled.push(@meter.add(@plan, elapsed, reading, output) else return)
+    next = @meter.leg.next() else {
+      @stage = :passed
+      return
+    }
+
+    @controller.set_target(@plan.target_of(next)) catch _ { panic("each leg's band is safe") }
+    @meter = LegMeter.new(next, elapsed)
+    @ringing = RingingMeter.new()
   }
-
-  if is_repeat {
-    meter.add_repeat(@plan, reading)
-    return :watching(meter)
-  }
-
-  @ringing.add(reading, @plan.band_of(meter.leg), output, permitted_outputs)
-  if @ringing.is_ringing() { return failure_in(meter.leg, :ringing) }
-
-  @settled.push(meter.add(@plan, elapsed, reading, output) else return :watching(meter))
-  next = meter.leg.next() else return :passed
-  @controller.set_target(@plan.target_of(next)) catch _ { panic("each leg's band is safe") }
-  @ringing = RingingMeter.new()
-  :watching(LegMeter.new(next, elapsed))
 }
-
-fn failure_in(leg: Leg, reason: TrialReason) -> Stage { :failed(TrialFailure { leg, reason }) }
