@@ -136,3 +136,14 @@ fn Controller.follow(edit self, now: Duration, reading: F64) -> Stop? {
   @latest_output = output
   none
 }
+
+// The controller as `update` would leave it, for claims.
+internal fn Controller.after(self, now: Duration, reading: F64) -> Controller {
+  var next = copy self
+  _ = next.update(now, reading)
+  next
+}
+
+internal spec fn Controller.differs_only_in_target(self, other: Controller) -> Bool {
+  identical(self, Controller { ..other, target: @target })
+}

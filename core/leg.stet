@@ -47,7 +47,7 @@ pub fn Plan.band_of(self, leg: Leg) -> Range {
 }
 
 // An unbroken run of readings within the band.
-type Stretch {
+pub data Stretch {
   start: Duration,
   readings: Int,
   lowest_output: F64,
@@ -60,6 +60,8 @@ fn Stretch.new(start: Duration, output: F64) -> Stretch {
 }
 
 fn Stretch.add(edit self, output: F64) {
+  require @readings < Int.max_value()
+
   @readings += 1
   @lowest_output = min(@lowest_output, output)
   @highest_output = max(@highest_output, output)
@@ -71,7 +73,7 @@ fn Stretch.add(edit self, output: F64) {
 pub type LegMeter {
   pub readonly leg: Leg,
   start: Duration,
-  stretch: Stretch? = none,
+  pub readonly stretch: Stretch? = none,
   overshoot: F64 = 0.0,
 }
 
@@ -86,6 +88,8 @@ pub fn LegMeter.add(
   reading: F64,
   output: F64,
 ) -> SettledLeg? {
+  proved require if @stretch is some(stretch) { stretch.readings < Int.max_value() }
+
   target = plan.target_of(@leg)
   has_moved_up = (plan.move > 0.0) == (@leg == :second)
   @overshoot = max(@overshoot, if has_moved_up { reading - target } else { target - reading })

@@ -75,3 +75,15 @@ pub spec fn can_control(settings: Settings, gains: Gains, starting_output: F64) 
       :lowers => kp < 0.0 and ki <= 0.0 and kd <= 0.0
     }
 }
+
+// What a trial needs as well, for claims.
+pub spec fn can_try(settings: Settings, noise: F64, move: F64, band: F64) -> Bool {
+  Settings { target, safe_readings, .. } = settings
+  band > 0.0
+    and band >= 4.0 * noise
+    and (move > 2.0 * band or -move > 2.0 * band)
+    and safe_readings.low < target - band
+    and target + band < safe_readings.high
+    and safe_readings.low < target + move - band
+    and target + move + band < safe_readings.high
+}

@@ -10,6 +10,8 @@ type Side = low | high
 type Swings { latest_side: Side? = none, count: Int = 0 }
 
 fn Swings.add(edit self, is_low: Bool, is_high: Bool) {
+  require @count < swings_to_ring
+
   if not (is_low or is_high) { return }
   side = if is_low { Side.low } else { Side.high }
   if @latest_side is some(latest) and latest != side { @count += 1 }
@@ -21,6 +23,8 @@ pub type RingingMeter { of_readings: Swings = Swings {}, of_outputs: Swings = Sw
 pub fn RingingMeter.new() -> RingingMeter { RingingMeter {} }
 
 pub fn RingingMeter.add(edit self, reading: F64, band: Range, output: F64, permitted: Range) {
+  require not @is_ringing()
+
   @of_readings.add(reading < band.low, reading > band.high)
   @of_outputs.add(output == permitted.low, output == permitted.high)
 }

@@ -4,7 +4,7 @@
 import ./controller { Controller, Stop }
 import ./gains { Gains }
 import ./leg { Leg, LegMeter, Plan, SettledLeg }
-import ./refusal { Refusal, plan_refusal }
+import ./refusal { Refusal, can_control, can_try, plan_refusal }
 import ./ringing { RingingMeter }
 import ./settings { Settings }
 import ./tuning { Tuning }
@@ -52,10 +52,40 @@ pub type Trial {
   meter: LegMeter = LegMeter.new(:first, 0s),
   ringing: RingingMeter = RingingMeter.new(),
 }
+  claim @plan.target == @controller.settings.target
+  claim @controller.settings.safe_readings.surrounds(@plan.target + @plan.move)
+  claim if @is_running() { @controller.is_running() and not @ringing.is_ringing() }
+  claim @settled.size == if @stage is :passed { 3 } else { Int(@meter.leg) }
+  claim @controller.target
+    == if @meter.leg == :second { @plan.target + @plan.move } else { @plan.target }
+
+  claim if @is_running() { (@started is none) == (@controller.latest_time() is none) }
+  claim if @is_running() { 0s <= @elapsed() < @controller.settings.time_limit }
+
+  // Each reading that's counted is at least a microsecond after the last, so no count can overflow.
+  claim if @is_running() and @meter.stretch is some(stretch) {
+    @started is not none and stretch.readings <= @elapsed().micros() + 1
+  }
 
 // The gains needn't be the tuning's own. It gives the starting output, the period and the noise.
 pub fn Trial.new(settings: Settings, tuning: Tuning, gains: Gains, move: F64, band: F64) -> Trial
     fails Refusal {
+  claim succeeds
+    == (can_control(settings, gains, tuning.holding_output)
+      and can_try(settings, tuning.noise, move, band))
+  claim if succeeds {
+    result.is_running()
+      and result.started is none
+      and result.settled.is_empty()
+      and identical(result.plan, Plan {
+        target: settings.target,
+        move,
+        band,
+        period: tuning.period,
+      })
+      and identical(result.controller, Controller.new(settings, gains, tuning.holding_output))
+  }
+
   controller = Controller.new(settings, gains, tuning.holding_output)
   plan = Plan { target: settings.target, move, band, period: tuning.period }
   if plan_refusal(plan, tuning.noise, settings.safe_readings) is some(refusal) { fail refusal }
@@ -66,12 +96,50 @@ pub fn Trial.new(settings: Settings, tuning: Tuning, gains: Gains, move: F64, ba
 // reading, counted from any fixed moment. The call that ends the trial returns the original output,
 // and so does every call after it.
 pub fn Trial.update(edit self, now: Duration, reading: F64) -> F64 {
+  claim never panics
+  claim terminates
+  claim result == @output()
+  claim identical(@controller.settings, old @controller.settings) and identical(@plan, old @plan)
+  claim if not (old self).is_running() { identical(self, old self) }
+  claim @settled.size >= (old @settled).size
+    and identical(@settled[..(old @settled).size], old @settled)
+
+  // It runs the controller, and changes nothing in it but the target.
+  spec alone = (old @controller).after(now, reading)
+  claim if @is_running() {
+    identical(result, alone.output()) and @controller.differs_only_in_target(alone)
+  }
+
+  spec start = old @started else now
+  spec is_in_time = now - start < old @controller.settings.time_limit
+  claim if (old self).is_running() {
+    @started == start
+      and if alone.stop_reason is some(stop) {
+        @stage is :failed(:stopped(given)) and identical(given, stop)
+      } else if is_in_time {
+        @stage is :running | :passed | :failed(:ringing)
+      } else {
+        @stage is :failed(:timed_out) | :failed(:timed_out_at_an_end)
+      }
+  }
+
+  spec limits = old @controller.settings.safe_readings
+  claim if not (limits.low <= reading <= limits.high) { not @is_running() }
+
   if @is_running() { @follow(now, reading) }
   @output()
 }
 
 // Ends the trial if it's still running, and returns the original output.
 pub fn Trial.cancel(edit self) -> F64 {
+  claim not @is_running() and result == @controller.settings.original_output
+  claim identical(self, Trial { ..old self, stage: @stage })
+  claim if (old self).is_running() {
+    @stage is :failed(:stopped(:canceled))
+  } else {
+    identical(self, old self)
+  }
+
   if @is_running() { @stage = :failed(:stopped(:canceled)) }
   @output()
 }
@@ -80,11 +148,18 @@ pub fn Trial.is_running(self) -> Bool { @stage is :running }
 
 // The output that should be applied now.
 pub fn Trial.output(self) -> F64 {
+  spec settings = @controller.settings
+  claim settings.permitted_outputs.low <= result <= settings.permitted_outputs.high
+  claim result == if @is_running() { @controller.output() } else { settings.original_output }
+
   if @is_running() { @controller.output() } else { @controller.settings.original_output }
 }
 
 // Returns the three legs if the trial passed, or fails with the reason that it didn't.
 pub fn Trial.verdict(self) -> [SettledLeg] fails TrialFailure {
+  claim succeeds == (@stage is :passed)
+  claim if succeeds { result.size == 3 }
+
   match @stage {
     :running => fail TrialFailure { leg: @meter.leg, reason: :still_running }
     :passed => @settled
@@ -97,6 +172,8 @@ pub fn Trial.settled_legs(self) -> [SettledLeg] { @settled }
 
 // Gives a reading to the controller, and then to the leg's meters unless it ends the trial.
 fn Trial.follow(edit self, now: Duration, reading: F64) {
+  proved require @is_running()
+
   Settings { permitted_outputs, time_limit, .. } = @controller.settings
   started = @started else now
   @started = started
@@ -124,8 +201,18 @@ fn Trial.follow(edit self, now: Duration, reading: F64) {
       return
     }
 
+    prove @controller.settings.safe_readings.surrounds(@plan.target_of(next))
     @controller.set_target(@plan.target_of(next)) catch _ { panic("each leg's band is safe") }
     @meter = LegMeter.new(next, elapsed)
     @ringing = RingingMeter.new()
+  }
+}
+
+// The time from the first reading to the latest, for claims.
+spec fn Trial.elapsed(self) -> Duration {
+  if @started is some(first) and @controller.latest_time() is some(latest) {
+    latest - first
+  } else {
+    0s
   }
 }
