@@ -40,6 +40,12 @@ pub TrialReason is Shown {
 
 type Stage = running | passed | failed(TrialReason)
 
+// A reading, at its time from the trial's first.
+data Sample { time: Duration, reading: F64 }
+
+// The positions of a run of samples. It leaves out `to`.
+spec data Span { from: Int, to: Int }
+
 // One trial, which starts with its first reading.
 pub type Trial {
   controller: Controller,
@@ -51,6 +57,11 @@ pub type Trial {
   // These two start afresh with each leg.
   meter: LegMeter = LegMeter.new(:first, 0s),
   ringing: RingingMeter = RingingMeter.new(),
+  // Only proofs keep these: every reading that was given while it ran, and where the current
+  // stretch and the one that settled each leg lie among them.
+  samples: ProofOnly<List<Sample>> = proof_only([]),
+  current: ProofOnly<Span> = proof_only(Span { from: 0, to: 0 }),
+  spans: ProofOnly<List<Span>> = proof_only([]),
 }
   claim @plan.target == @controller.settings.target
   claim @controller.settings.safe_readings.surrounds(@plan.target + @plan.move)
@@ -67,6 +78,22 @@ pub type Trial {
     @started is not none and stretch.readings <= @elapsed().micros() + 1
   }
 
+  // The legs settle in turn, and each only after the readings stayed within its band.
+  claim @spans.size == @settled.size
+  claim every i, span in @spans { is_settled(@samples, span, @plan, i) }
+  claim every i in 1..@spans.size { @spans[i - 1].to <= @spans[i].from }
+  claim if @is_running() and @meter.stretch is some(stretch) {
+    (@spans.last()?.to else 0) <= @current.from
+      and 0 <= @current.from < @current.to
+      and @current.to == @samples.size
+      and @samples[@current.from].time == stretch.start
+      and stretch.start >= 0s
+      and stretch.readings <= @samples.size - @current.from
+      and every i in @current.from..@samples.size {
+        is_within_band(@samples[i].reading, @plan, @settled.size)
+      }
+  }
+
 // The gains needn't be the tuning's own. It gives the starting output, the period and the noise.
 pub fn Trial.new(settings: Settings, tuning: Tuning, gains: Gains, move: F64, band: F64) -> Trial
     fails Refusal {
@@ -77,6 +104,7 @@ pub fn Trial.new(settings: Settings, tuning: Tuning, gains: Gains, move: F64, ba
     result.is_running()
       and result.started is none
       and result.settled.is_empty()
+      and result.samples.is_empty()
       and identical(result.plan, Plan {
         target: settings.target,
         move,
@@ -123,6 +151,10 @@ pub fn Trial.update(edit self, now: Duration, reading: F64) -> F64 {
       }
   }
 
+  claim if (old self).is_running() {
+    identical(@samples, old @samples + [Sample { time: now - start, reading }])
+  }
+
   spec limits = old @controller.settings.safe_readings
   claim if not (limits.low <= reading <= limits.high) { not @is_running() }
 
@@ -160,6 +192,16 @@ pub fn Trial.verdict(self) -> [SettledLeg] fails TrialFailure {
   claim succeeds == (@stage is :passed)
   claim if succeeds { result.size == 3 }
 
+  // The readings stayed within the band of each target, in turn.
+  claim if succeeds {
+    @spans.size == 3
+      and is_settled(@samples, @spans[0], @plan, 0)
+      and is_settled(@samples, @spans[1], @plan, 1)
+      and is_settled(@samples, @spans[2], @plan, 2)
+      and @spans[0].to <= @spans[1].from
+      and @spans[1].to <= @spans[2].from
+  }
+
   match @stage {
     :running => fail TrialFailure { leg: @meter.leg, reason: :still_running }
     :passed => @settled
@@ -181,6 +223,14 @@ fn Trial.follow(edit self, now: Duration, reading: F64) {
   is_repeat = @controller.latest_time() == now
   was_at_an_end = permitted_outputs.ends_at(@controller.output())
 
+  @current = proof_only(
+    Span {
+      from: if @meter.stretch is none { @samples.size } else { @current.from },
+      to: @samples.size + 1,
+    }
+  )
+  @samples = proof_only(@samples + [Sample { time: elapsed, reading }])
+
   output = @controller.update(now, reading)
   if @controller.stop_reason is some(stop) {
     @stage = :failed(:stopped(stop))
@@ -196,6 +246,7 @@ fn Trial.follow(edit self, now: Duration, reading: F64) {
     }
 
     @settled.push(@meter.add(@plan, elapsed, reading, output) else return)
+    @spans = proof_only(@spans + [@current])
     next = @meter.leg.next() else {
       @stage = :passed
       return
@@ -215,4 +266,19 @@ spec fn Trial.elapsed(self) -> Duration {
   } else {
     0s
   }
+}
+
+// Whether the span has at least 30 samples, lasts for three periods, and never leaves the band of
+// the leg at `position`, which counts from 0.
+spec fn is_settled(samples: [Sample], span: Span, plan: Plan, position: Int) -> Bool {
+  0 <= span.from
+    and span.from + 30 <= span.to <= samples.size
+    and samples[span.to - 1].time.micros() - samples[span.from].time.micros()
+      >= 3 * plan.period.micros()
+    and every i in span.from..span.to { is_within_band(samples[i].reading, plan, position) }
+}
+
+spec fn is_within_band(reading: F64, plan: Plan, position: Int) -> Bool {
+  target = if position == 1 { plan.target + plan.move } else { plan.target }
+  target - plan.band <= reading <= target + plan.band
 }
