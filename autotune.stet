@@ -1,5 +1,6 @@
 // Finds PID gains by a relay experiment. The output flips between two values whenever the reading
-// crosses its target, and the swing that results shows how the process responds.
+// crosses its target, and the swing that results shows how the process responds. A `Trial` then
+// tries the gains, and a `Controller` runs them.
 //
 // The caller owns the clock, the sensor and the output. It passes each reading to `Tuner.update`,
 // and applies the output that comes back.
