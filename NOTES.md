@@ -1,7 +1,6 @@
 # Notes
 ## Open questions
-- Should a trial ignore a reading that's outside the band if its time is repeated? The controller only checks such a reading for safety, but rule 10 promises that the readings really stayed within the band. For now it breaks the stretch, which is the safer choice, and counts for nothing else.
-- Should a stretch's mean output be weighted by time? For now each reading's output counts once. That only matters if the readings are unevenly spaced.
+- Should a controller take a new range that leaves out `original_output`? For now that's refused, since rule 9 needs a stop to give that output and to stay in range. So a controller whose original output is 50 can't be kept under 45. Allowing it would mean stopping with some other output.
 
 ## Rules that must always hold
 1. I'm never told to set an output outside the range that I permitted.
@@ -12,9 +11,11 @@
 6. Either choice of gains brings my process to its target and holds it there. That leaves out a process that runs away by itself, one that rings for a long time (a damping ratio under about 0.25), a sensor that clips and a disturbance that repeats. It includes a process that just drifts, and one that first moves the wrong way. With noise it's very likely, and not certain.
 7. The tuner never widens its hysteresis beyond a quarter of the way from my target to my nearer safety limit, and never uses less than it started with.
 8. I'm offered gains only from consecutive cycles that agree by the rules below, however the hysteresis has changed, and that all ran with the hysteresis that I'm shown. So did the flip that began the first of them.
-9. Neither a controller nor a trial ever gives an output outside my range. An unsafe reading stops either at once and for good, with my original output.
+9. Neither a controller nor a trial ever gives an output outside my range. For a controller that's the latest range that it accepted, from the moment that I set it. An unsafe reading stops either at once and for good, with my original output.
 10. A trial ends by my time limit, and passes only if my readings really stayed within my band of each target, in turn, for three periods.
 11. While a trial runs, its outputs are exactly those that the controller gives for the same readings and targets.
+12. A change of range that's refused changes nothing.
+13. Setting the range that's already in force changes no later output.
 
 ## Other rules
 ### The experiment
@@ -40,7 +41,9 @@
 - A process that can't be tuned keeps swinging until the time limit. The reason is "no crossing" if the output was still for the last quarter of the swing's time, and otherwise it's what was wrong with the latest cycles.
 
 ### The controller
-- Before its first reading, its output is the starting output. A new target changes the output only from the next reading at a later time, and doesn't restart a controller that has stopped.
+- Before its first reading, its output is the starting output, unless a new range has cut that. A new target changes the output only from the next reading at a later time, and doesn't restart a controller that has stopped.
+- An output that was cut to a range stays cut until the next reading at a later time, even if the range is widened first.
+- A controller that has stopped accepts and refuses the same ranges as one that's running, and stays stopped.
 - Each reading's error counts for the whole time since the reading before. The filter closes the share `gap / (filter_time + gap)` of its distance to each reading, so it's stable at any spacing.
 - The integral moves until the output reaches an end of its range, and no further. It isn't pulled back if the other terms take the output past that end.
 - An output that overflows to infinity is cut to the permitted range like any other. Only a NaN stops the controller.
