@@ -6,7 +6,7 @@
 import ./gains { Gains }
 import ./pid { Pid }
 import ./refusal { Refusal, can_control, controller_refusal }
-import ./settings { Settings }
+import ./settings { Range, Settings }
 
 // Why a controller stopped.
 pub type Stop =
@@ -29,6 +29,7 @@ pub Stop is Shown {
 
 // It starts with its first reading, and has no time limit.
 pub type Controller {
+  // Its `permitted_outputs` is the range that's now in force.
   pub readonly settings: Settings,
   // This starts as `settings.target`.
   pub readonly target: F64,
@@ -96,6 +97,15 @@ pub fn Controller.set_target(edit self, target: F64) fails Refusal {
 
   if not @settings.safe_readings.surrounds(target) { fail :setting(:target) }
   @target = target
+}
+
+// The new range applies at once, so apply `output()` afterward. It has to include the original
+// output, since that's what a stop gives. If it's refused, the old one stays.
+pub fn Controller.set_permitted_outputs(edit self, range: Range) fails Refusal {
+  settings = Settings { ..@settings, permitted_outputs: range }
+  if settings.mistake() is some(mistake) { fail :setting(mistake) }
+  @settings = settings
+  @latest_output = @latest_output.clamp(range.low, range.high)
 }
 
 // Stops the controller if it's still running, and returns the original output.

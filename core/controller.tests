@@ -106,6 +106,97 @@ test "it refuses a gain that isn't finite or has the wrong sign, and a negative 
   expect started(Gains { ..good, filter_time: -1us }, settings) fails :filter_time
 }
 
+fn Controller.permit(edit self, low: F64, high: F64) { @set_permitted_outputs(Range { low, high }) }
+
+test "a narrower range reads back, and the integral doesn't wind up against it" {
+  var controller = started()
+  expect controller.update(0s, 58.0) == 44.0
+  controller.permit(0.0, 42.0)
+  expect controller.settings.permitted_outputs == Range { low: 0.0, high: 42.0 }
+  for second in 1..=1000 { expect controller.update(second * 1s, 58.0) == 42.0 }
+  controller.permit(0.0, 100.0)
+  expect controller.update(1001s, 58.0).is_near(44.2, 1e-12)
+}
+
+test "a new range keeps the integral, which may only move back toward that range" {
+  var controller = started()
+  expect controller.update(0s, 58.0) == 44.0 and controller.update(50s, 58.0) == 54.0
+  controller.permit(25.0, 35.0)
+  expect controller.update(51s, 58.0) == 35.0 and controller.update(52s, 62.0) == 35.0
+  controller.permit(0.0, 100.0)
+  expect controller.update(53s, 60.0).is_near(49.8, 1e-12)
+}
+
+test "a range that's wider than the first lets the integral move on" {
+  var controller = started()
+  for second in 0..=1000 { _ = controller.update(second * 1s, 58.0) }
+  expect controller.output() == 100.0
+  controller.permit(0.0, 150.0)
+  expect controller.update(1001s, 58.0).is_near(100.2, 1e-9)
+  expect controller.update(2001s, 58.0) == 150.0
+}
+
+test "the range can be changed before the first reading" {
+  var controller = started()
+  controller.permit(25.0, 100.0)
+  expect controller.update(0s, 70.0) == 25.0 and controller.update(10s, 70.0) == 25.0
+  expect controller.update(11s, 60.0) == 40.0
+}
+
+test "a new range keeps the target and the filter" {
+  var controller = started(Gains { kp: 2.0, ki: 0.0, kd: 50.0, filter_time: 5s })
+  expect controller.update(0s, 60.0) == 40.0
+  controller.set_target(65.0)
+  expect controller.update(5s, 61.0) == 43.0
+  controller.permit(0.0, 90.0)
+  expect controller.update(10s, 61.0) == 45.5
+}
+
+test "a new range cuts the output at once, and it stays cut until a later reading" {
+  (low, high, reading, cut, uncut) =
+    each((0.0, 42.0, 58.0, 42.0, 44.0), (25.0, 100.0, 70.0, 25.0, 20.0))
+
+  var controller = started(Gains { ..plain_gains, ki: 0.0 })
+  expect controller.update(0s, reading) == uncut
+  controller.permit(low, high)
+  expect controller.output() == cut and controller.update(0s, reading) == cut
+  controller.permit(0.0, 100.0)
+  expect controller.output() == cut and controller.update(1s, reading) == uncut
+}
+
+test "a range may leave out the starting output, which the formula still starts from" {
+  var controller = started()
+  controller.permit(25.0, 35.0)
+  expect controller.output() == 35.0 and controller.update(0s, 64.0) == 32.0
+}
+
+test "a range that's backward, empty or not finite is refused, and the old one stays" {
+  var controller = started()
+  expect controller.update(0s, 58.0) == 44.0
+  controller.permit(0.0, 42.0)
+  (low, high) = each((50.0, 20.0), (30.0, 30.0), (0.0, F64.infinity()), (F64.nan(), 100.0))
+  expect controller.permit(low, high) fails :setting(:permitted_outputs)
+  expect controller.settings.permitted_outputs == Range { low: 0.0, high: 42.0 }
+  expect controller.update(1s, 58.0) == 42.0
+}
+
+test "a range has to include the original output, so that a stop can give it" {
+  var controller = started()
+  (low, high) = each((0.0, 29.9), (30.1, 100.0))
+  expect controller.permit(low, high) fails :setting(:original_output)
+  expect controller.output() == 40.0 and controller.settings == heater
+
+  controller.permit(min(low, 30.0), max(high, 30.0))
+  expect controller.update(0s, 80.1) == 30.0
+}
+
+test "a new range doesn't restart a controller that has stopped" {
+  var controller = started()
+  _ = controller.cancel()
+  controller.permit(25.0, 35.0)
+  expect controller.update(0s, 58.0) == 30.0 and controller.stop_reason == :canceled
+}
+
 expect "{Refusal.setting(:step)}" == "step must be finite and above 0"
 expect "{Stop.unsafe_reading(80.1)}".starts_with("the reading 80.1 was outside safe_readings: ")
 
