@@ -21,11 +21,40 @@ test "a cold oven reaches its target without passing 195, even if it's read ever
   }
 }
 
+test "an oven that's kept under 45% for twenty minutes comes back without passing 189.5" {
+  settings = Settings {
+    ..oven_settings,
+    safe_readings: Range { low: 0.0, high: 220.0 },
+    original_output: 0.0,
+  }
+
+  gains = Gains { kp: 1.9, ki: 0.0136, kd: 69.5, filter_time: 2.6s }
+  for seed in 0..200 {
+    var oven = Oven.new(160.0 / 3.0, seed)  // This holds exactly 180 degrees.
+    var controller = Controller.new(settings, gains, 53.3)
+    while oven.now <= 6000s {
+      if oven.now == 600s {
+        controller.set_permitted_outputs(Range { low: 0.0, high: 45.0 })
+      }
+
+      if oven.now == 1800s { controller.set_permitted_outputs(settings.permitted_outputs) }
+      expect oven.temperature <= 189.5
+      expect oven.now < 2520s or oven.temperature.is_near(180.0, 0.5)
+
+      output = controller.update(oven.now, oven.reading())
+      if 600s <= oven.now < 1800s { expect output <= 45.0 }
+      oven.apply(output)
+    }
+  }
+}
+
 // README.md's formula, with none of the package's code. It keeps the error's own integral, and
 // filters the rate, where the package filters the reading.
 type PlainController {
   gains: Gains,
   target: F64 = 60.0,
+  low: F64 = 0.0,
+  high: F64 = 100.0,
   latest: (Duration, F64)? = none,
   integral: F64 = 0.0,
   rate: F64 = 0.0,
@@ -41,12 +70,18 @@ fn PlainController.update(edit self, now: Duration, reading: F64) {
 
     // The integral takes as much of its step as there's room for.
     push = @gains.ki * error * gap
-    room = if push > 0.0 { 100.0 - @formula(error) } else { @formula(error) }
+    room = if push > 0.0 { @high - @formula(error) } else { @formula(error) - @low }
     if room > 0.0 { @integral += error * gap * min(1.0, room / push.abs()) }
   }
 
   @latest = (now, reading)
-  @output = @formula(error).clamp(0.0, 100.0)
+  @output = @formula(error).clamp(@low, @high)
+}
+
+fn PlainController.permit(edit self, low: F64, high: F64) {
+  @low = low
+  @high = high
+  @output = max(low, min(@output, high))
 }
 
 fn PlainController.formula(self, error: F64) -> F64 {
@@ -55,9 +90,12 @@ fn PlainController.formula(self, error: F64) -> F64 {
 
 type Few = Int where 0 <= it <= 4
 type Safe = Int where 40 <= it <= 80
-type Step = read_after(Few, Safe) | aim_at(Safe)
+type Margin = Int where -1 <= it <= 12
 
-test "the controller agrees with a plain version, at any spacing and for any targets" (
+// `permit` says how far a range reaches below and above the original output of 30.
+type Step = read_after(Few, Safe) | aim_at(Safe) | permit(Margin, Margin)
+
+test "the controller agrees with a plain version, at any spacing and for any targets and ranges" (
   sizes: [Few; 4],
   effect: Effect,
   steps: List<Step>,
@@ -84,6 +122,36 @@ test "the controller agrees with a plain version, at any spacing and for any tar
       } else {
         expect controller.set_target(F64(target)) fails :setting(:target)
       }
+      :permit(below, above) => {
+        range = Range { low: 30.0 - 5.0 * F64(below), high: 30.0 + 10.0 * F64(above) }
+        if range.low >= range.high {
+          expect controller.set_permitted_outputs(range) fails :setting(:permitted_outputs)
+        } else if below < 0 or above < 0 {
+          expect controller.set_permitted_outputs(range) fails :setting(:original_output)
+        } else {
+          controller.set_permitted_outputs(range)
+          plain.permit(range.low, range.high)
+        }
+      }
     }
+
+    expect controller.output().is_near(plain.output, 1e-6)
+    expect controller.settings.permitted_outputs == Range { low: plain.low, high: plain.high }
+  }
+}
+
+test "setting the range that's in force before every reading changes no output" (
+  readings: List<(Few, Safe)>,
+) {
+  gains = Gains { kp: 2.0, ki: 0.5, kd: 5.0, filter_time: 2s }
+  var alone = Controller.new(heater, gains, 40.0), now = 0s
+  range = each(heater.permitted_outputs, Range { low: 25.0, high: 35.0 })
+  alone.set_permitted_outputs(range)
+
+  var reminded = copy alone
+  for (gap, reading) in readings {
+    now += gap * 1s
+    reminded.set_permitted_outputs(range)
+    expect reminded.update(now, F64(reading)) == alone.update(now, F64(reading))
   }
 }
