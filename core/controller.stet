@@ -102,6 +102,30 @@ pub fn Controller.set_target(edit self, target: F64) fails Refusal {
 // The new range applies at once, so apply `output()` afterward. It has to include the original
 // output, since that's what a stop gives. If it's refused, the old one stays.
 pub fn Controller.set_permitted_outputs(edit self, range: Range) fails Refusal {
+  spec before = old self
+  spec low = range.low
+  spec high = range.high
+  claim succeeds
+    == (low.is_finite()
+      and high.is_finite()
+      and low < high
+      and low <= before.settings.original_output <= high)
+  claim if fails or identical(range, before.settings.permitted_outputs) { identical(self, before) }
+
+  // Only the range and the output change, and the output moves no further than it has to.
+  claim if succeeds {
+    identical(self, Controller {
+      ..before,
+      settings: Settings { ..before.settings, permitted_outputs: range },
+      latest_output: @latest_output,
+    }) and @output() == max(low, min(before.output(), high))
+  }
+
+  // Neither the output that's applied now nor the one that a stop would give is out of range.
+  claim if succeeds {
+    low <= @output() <= high and low <= @settings.original_output <= high
+  }
+
   settings = Settings { ..@settings, permitted_outputs: range }
   if settings.mistake() is some(mistake) { fail :setting(mistake) }
   @settings = settings
