@@ -1,6 +1,6 @@
 # Reviews
 ## 2027-01-07, of b08979d
-I tuned, tried and ran simulated processes from a caller of my own. That took in 5,400 drawn ones (lags, dead times, drift, jumps either way, two paths, recirculation, wide hystereses and distant targets), valves that are slow, saturate or have backlash, and most of the gaps that README.md names. I also tried README.md's program from another project, changes of range, pauses, repeated and backward times, far-off clocks, readings near 1e9, and up to 3,000 required cycles. No call panicked or was slow, and I found no fault in the controller's formula or in changing its range. Plain chains of lags and a dead time always got gains that held them.
+I tuned, tried and ran simulated processes from a caller of my own. That took in 5,400 drawn ones (lags, dead times, drift, jumps either way, two paths, recirculation, wide hystereses and distant targets), valves that are slow, saturate or have backlash, and most of the gaps that README.md names. I also tried README.md's program from another project, changes of range, pauses, repeated and backward times, far-off clocks, readings near 1e9, and up to 3,000 required cycles. No call panicked or was slow, and I found no fault in the controller's formula or in changing its range. All 600 plain chains of lags and a dead time got gains that held them. Of 582 with two positive paths that got gains, 205 of the 1,164 choices swung for good, as in bug 1. So did both choices for 1 of 600 that recirculate.
 
 ### Bugs
 Each case has `target` 50, `safe_readings` 0 to 100, `original_output` 50, `permitted_outputs` 0 to 100, `step` 20, `time_limit` 2 hours and no noise, unless it says otherwise. The process starts at rest, and its reading is 50 plus its response to `output - 50`. At each tick, it's read and then moved, and a lag closes `1 - exp(-tick / lag)` of its distance. To run gains, I started a `Controller` from rest and `holding_output` with its target at 52, and looked at periods 150 to 200.
