@@ -1,0 +1,122 @@
+// Simulated processes whose responses along several paths add up. They share no code with the
+// package.
+import autotune { Controller, Gains, Range, Settings, Tuner, Tuning }
+import random
+
+// A dead time, and then a chain of lags in seconds.
+pub data Path { gain: F64 = 1.0, delay: Duration = 0s, lags: List<F64> }
+
+// The lag that closes this share of its distance in a second.
+pub fn lag_closing(share: F64) -> F64 { -1.0 / (1.0 - share).ln() }
+
+// It starts at rest, and its reading is 50 plus its response to `output - 50`.
+pub data Plant { paths: List<Path>, tick: Duration = 1s, noise: F64 = 0.0 }
+
+pub const ordinary = Plant { paths: [Path { delay: 4s, lags: [130.0, 20.0] }] }
+
+pub const usual = Settings {
+  target: 50.0,
+  safe_readings: Range { low: 0.0, high: 100.0 },
+  original_output: 50.0,
+  permitted_outputs: Range { low: 0.0, high: 100.0 },
+  step: 20.0,
+  time_limit: 2h,
+}
+
+// Each tick, it closes `share` of the distance to its input.
+type Lag { share: F64, value: F64 = 0.0 }
+
+type Flow { gain: F64, in_transit: Deque<F64>, lags: List<Lag> }
+
+fn Flow.new(path: Path, tick: Duration) -> Flow {
+  var in_transit = Deque<F64>()
+  for _ in 0..path.delay / tick { in_transit.push_back(0.0) }
+  lags = path.lags.map(lag => Lag { share: 1.0 - (-tick.float_seconds() / lag).exp() })
+  Flow { gain: path.gain, in_transit, lags }
+}
+
+// Runs for one tick, and returns the path's response.
+fn Flow.apply(edit self, drive: F64) -> F64 {
+  @in_transit.push_back(@gain * drive)
+  var signal = @in_transit.pop_front() else panic("one was just pushed")
+  for edit lag in @lags {
+    lag.value += (signal - lag.value) * lag.share
+    signal = lag.value
+  }
+
+  signal
+}
+
+pub type Run {
+  plant: Plant,
+  flows: List<Flow>,
+  rng: random.Rng,
+  response: F64 = 0.0,
+  pub readonly now: Duration = 0s,
+}
+
+pub fn Run.new(plant: Plant, seed: Int = 1) -> Run {
+  flows = plant.paths.map(path => Flow.new(path, plant.tick))
+  Run { plant, flows, rng: random.new(u16(seed)) }
+}
+
+// What a perfect sensor would read.
+fn Run.value(self) -> F64 { 50.0 + @response }
+
+pub fn Run.reading(edit self) -> F64 { @value() + @plant.noise * @rng.normal() }
+
+// Runs for one tick.
+pub fn Run.apply(edit self, output: F64) {
+  var response = 0.0
+  for edit flow in @flows { response += flow.apply(output - 50.0) }
+  @response = response
+  @now += @plant.tick
+}
+
+// Runs an experiment to its end, and checks every output on the way.
+pub fn Run.tune(edit self, settings: Settings) -> Tuner {
+  var tuner = Tuner.new(settings)
+  while tuner.is_running() {
+    reading = @reading()
+    output = tuner.update(@now, reading)
+    expect settings.permitted_outputs.low <= output <= settings.permitted_outputs.high
+    @apply(output)
+  }
+
+  tuner
+}
+
+pub fn Plant.tune(self, settings: Settings = usual, seed: Int = 1) -> Tuner {
+  var run = Run.new(self, seed)
+  run.tune(settings)
+}
+
+// Whether a controller that starts from rest keeps a perfect sensor within 0.1 of 52, from the
+// tuning's 150th period to its 200th.
+fn Plant.is_held_by(self, tuning: Tuning, gains: Gains) -> Bool {
+  var run = Run.new(self), controller = Controller.new(usual, gains, tuning.holding_output)
+  controller.set_target(52.0)
+  while run.now <= tuning.period * 200 {
+    if run.now >= tuning.period * 150 and not run.value().is_near(52.0, 0.1) { return false }
+    run.apply(controller.update(run.now, run.value()))
+  }
+
+  true
+}
+
+pub fn Plant.is_held_by_both(self, tuning: Tuning) -> Bool {
+  @is_held_by(tuning, tuning.cautious) and @is_held_by(tuning, tuning.brisk)
+}
+
+test "an ordinary plant gets gains at 279 seconds, and they hold it" {
+  tuning = ordinary.tune().tuning()
+  expect tuning.cycles.map(cycle => cycle.period) == [56s, 56s, 56s]
+  expect tuning.cycles[2].start + 56s == 279s
+  expect ordinary.is_held_by_both(tuning)
+}
+
+test "gains that are far too strong, or that leave an offset, don't count as holding" {
+  tuning = ordinary.tune().tuning()
+  gains = each(Gains { ..tuning.brisk, kp: 200.0 }, Gains { ..tuning.brisk, kp: 1.0, ki: 0.0 })
+  expect not ordinary.is_held_by(tuning, gains)
+}
