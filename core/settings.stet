@@ -43,6 +43,9 @@ pub data Settings {
   // The reading has to pass the target by at least this much to flip the output, however little
   // noise there is. A sensor that reads in coarse steps needs about two of its steps here.
   min_hysteresis: F64 = 0.0,
+  // A shorter cycle never supports gains. The readings can't show that a small, quick response has
+  // a larger one on its way, so only the caller can say so.
+  min_period: Duration = 0s,
 }
 
 // Each case is named after the setting that's wrong.
@@ -57,6 +60,7 @@ pub table BadSetting | requirement: Str {
   required_cycles    | "2 or more"
   tolerance          | "above 0 and below 1"
   min_hysteresis     | "0 or more, and less than the distance from target to either safety limit"
+  min_period         | "0 or more"
 }
 
 pub BadSetting is Shown {
@@ -75,6 +79,7 @@ pub fn Settings.mistake(self) -> BadSetting? {
   if @required_cycles < 2 { return :required_cycles }
   if not (0.0 < @tolerance < 1.0) { return :tolerance }
   if not (@min_hysteresis >= 0.0 and @has_room_for(@min_hysteresis)) { return :min_hysteresis }
+  if @min_period < 0s { return :min_period }
   none
 }
 

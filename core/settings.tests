@@ -33,4 +33,5 @@ test "a number that's out of range is named" {
   expect Settings { ..oven, required_cycles: 1 }.mistake() == :required_cycles
   expect Settings { ..oven, noise_time: -1s }.mistake() == :noise_time
   expect Settings { ..oven, time_limit: 10s }.mistake() == :time_limit
+  expect Settings { ..oven, min_period: each(-1s, -1us) }.mistake() == :min_period
 }
