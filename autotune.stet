@@ -387,13 +387,14 @@ spec fn Tuner.elapsed(self) -> Duration {
   if @times is some(times) { times.latest - times.first } else { 0s }
 }
 
-// There are as many cycles as required, they're consecutive, none is the first or is lopsided, and
-// each agrees with every other.
+// There are as many cycles as required, they're consecutive, none is the first, is lopsided or is
+// shorter than the caller allows, and each agrees with every other.
 pub spec fn are_good_evidence(evidence: [Cycle], settings: Settings) -> Bool {
   limit = 1.0 + settings.tolerance
   evidence.size == settings.required_cycles
     and (every i in 1..evidence.size { evidence[i].number == evidence[i - 1].number + 1 })
     and (every cycle in evidence { cycle.number > 1 and 0.45 <= cycle.duty() <= 0.55 })
+    and (every cycle in evidence { cycle.period >= settings.min_period })
     and every a in evidence {
       every b in evidence {
         a.height <= b.height * limit
