@@ -8,7 +8,7 @@
 3. The experiment ends by my time limit, with gains or a reason. Once it has ended, it stays ended, and my output stays as it originally was.
 4. I'm offered gains only after as many consecutive cycles as I required have agreed, and I'm shown those cycles.
 5. The first cycle is never used.
-6. Either choice of gains brings my process to its target and holds it there. That leaves out a process that runs away by itself, one that rings for a long time (a damping ratio under about 0.25), a sensor that clips and a disturbance that repeats. It includes a process that just drifts, and one that first moves the wrong way. With noise it's very likely, and not certain.
+6. Either choice of gains brings my process to its target and holds it there. That leaves out a process that runs away by itself, one that rings for a long time (a damping ratio under about 0.25), a sensor that clips, a disturbance that repeats, and a small, quick response ahead of the main one. It includes a process that just drifts, and one that first moves the wrong way. With noise it's very likely, and not certain.
 7. The tuner never widens its hysteresis beyond a quarter of the way from my target to my nearer safety limit, and never uses less than it started with.
 8. I'm offered gains only from consecutive cycles that agree by the rules below, however the hysteresis has changed, and that all ran with the hysteresis that I'm shown. So did the flip that began the first of them.
 9. Neither a controller nor a trial ever gives an output outside my range. For a controller that's the latest range that it accepted, from the moment that I set it. An unsafe reading stops either at once and for good, with my original output.
@@ -16,6 +16,7 @@
 11. While a trial runs, its outputs are exactly those that the controller gives for the same readings and targets.
 12. A change of range that's refused changes nothing.
 13. Setting the range that's already in force changes no later output.
+14. Gains never come from a cycle that's shorter than my `min_period`.
 
 ## Other rules
 ### The experiment
@@ -24,7 +25,7 @@
 - A reading exactly at a safety limit is safe. The limits apply from the first reading, so they have to allow for a cold start.
 - Noise is the standard deviation around a straight-line drift. It's measured for `noise_time`, and for at least 20 readings.
 - To flip the output, the reading has to pass the target by the hysteresis. That starts as four times the noise, or `min_hysteresis` if that's more. If that would reach a safety limit, the experiment ends before the output moves.
-- The latest `required_cycles` cycles are judged as each one ends. If their shapes disagree `required_cycles` + 3 times in a row, the hysteresis is widened, even if they're lopsided too. That run is broken by a cycle that's too short, too low or too coarse to count, and by a change of hysteresis.
+- The latest `required_cycles` cycles are judged as each one ends. If their shapes disagree `required_cycles` + 3 times in a row, the hysteresis is widened, even if they're lopsided too. That run is broken by a cycle that has too few readings or is too low or too coarse to count, and by a change of hysteresis.
 - Widening triples the hysteresis, or takes it to a quarter of those cycles' mean height if that's more, but stops at rule 7's limit. One that's at or beyond that limit stays as it is.
 - If a widened hysteresis leaves the output still for more than three times the longest of the latest cycles, it goes back to what it started as. It may then be widened again.
 - A cycle in which the hysteresis changes, even at the flip that begins it, isn't used for gains or for corrections. While it's among the latest cycles, their shapes don't count as agreeing.
@@ -35,6 +36,7 @@
 - Cycles agree if the largest period and height are within `tolerance` of the smallest.
 - Their shapes have to agree too, whatever `tolerance` is. From cycle to cycle, the second to fifth harmonics may scatter by 4% of the height (2.5% if only two cycles are required), or by one and a half times what the measured noise explains if that's more.
 - A cycle counts only if it has at least 10 readings, changes at least 8 times (changes within 1/64 of it count as one), is more than four times the noise high, and is at least three of the sensor's steps high. So a simulated pure dead time with no noise is refused as too coarse.
+- A cycle that's shorter than `min_period` is still used for corrections and for widening. If time runs out with one among the latest, `min_period` is named ahead of anything else that's wrong with them.
 - While `min_hysteresis` is 0, a flat-topped swing counts only if the reading started within 0.3 of its height from its mean. Otherwise it can't be told from a sensor that only says two values. So a dead time whose original output is at an end of its range needs a `min_hysteresis`, however small.
 - A swing with teeth or spikes, as from a process that first moves the wrong way, gets much less integral action than a square one.
 - `holding_output` is the cycles' mean output, kept within the permitted range.

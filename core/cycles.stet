@@ -165,6 +165,7 @@ pub fn History.obstacle(self, settings: Settings, noise: F64, changed_at: Durati
       and support_gains(@latest, settings, noise))
 
   if @latest.size < settings.required_cycles { return :too_few_cycles }
+  if @latest.any(cycle => cycle.period < settings.min_period) { return :below_min_period }
   if not @latest.all(cycle => cycle.is_measurable()) { return :too_fast }
   if not @latest.all(cycle => cycle.is_clear_of(noise)) { return :lost_in_noise }
   if not @latest.all(cycle => cycle.is_resolved()) { return :too_coarse }
@@ -225,7 +226,8 @@ fn agree(values: [F64], tolerance: F64) -> Bool {
 pub spec fn support_gains(cycles: [Cycle], settings: Settings, noise: F64) -> Bool {
   limit = 1.0 + settings.tolerance
   (every cycle in cycles {
-    cycle.readings >= 10
+    cycle.period >= settings.min_period
+      and cycle.readings >= 10
       and cycle.changes >= 8
       and cycle.height > 4.0 * noise
       and cycle.height >= 3.0 * cycle.finest_change

@@ -88,6 +88,14 @@ test "one cycle that can't be trusted is enough, wherever it comes" {
   expect obstacle_after(cycles) == obstacle
 }
 
+test "one cycle that's shorter than min_period is enough, and comes before its other flaws" {
+  settings = Settings { ..oven, min_period: 100s }
+  var cycles = [steady; 4]
+  expect obstacle_after(cycles, settings) is none
+  cycles[each(1..4)] = Cycle { ..steady, period: 100s - 1us, readings: each(9, 100) }
+  expect obstacle_after(cycles, settings) == :below_min_period
+}
+
 expect Cycle { ..steady, high_time: each(45s, 55s) }.is_balanced()
 expect Cycle { ..steady, period: 400ms, high_time: each(180ms, 220ms) }.is_balanced()
 expect Cycle { ..steady, high_time: 25s }.mean_output() == 35.0

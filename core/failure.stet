@@ -31,6 +31,7 @@ pub table Obstacle | symptom: Str {
   too_few_readings | "there were too few readings to measure the noise"
   no_crossing      | "the reading wasn't crossing the target"
   too_few_cycles   | "there were too few cycles"
+  below_min_period | "the cycles were shorter than min_period"
   too_fast         | "the cycles were too short to measure"
   lost_in_noise    | "the swing was too small to tell from noise"
   too_coarse       | "the swing covered too few of the sensor's steps"
@@ -45,6 +46,7 @@ table advice_for(obstacle: Obstacle) -> Str {
   :too_few_readings => "read more often"
   :no_crossing      => "check effect, let the process settle first, or allow a larger step or more time"
   :too_few_cycles   => "allow more time"
+  :below_min_period => "raise min_hysteresis, so that the swing is slower"
   :too_fast         => "read more often, or raise min_hysteresis"
   :lost_in_noise    => "use a larger step, or raise min_hysteresis"
   :too_coarse       => "set min_hysteresis to two of them, or have the sensor measure more often"
