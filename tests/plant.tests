@@ -10,7 +10,13 @@ pub data Path { gain: F64 = 1.0, delay: Duration = 0s, lags: List<F64> }
 pub fn lag_closing(share: F64) -> F64 { -1.0 / (1.0 - share).ln() }
 
 // It starts at rest, and its reading is 50 plus its response to `output - 50`.
-pub data Plant { paths: List<Path>, tick: Duration = 1s, noise: F64 = 0.0 }
+pub data Plant {
+  paths: List<Path>,
+  tick: Duration = 1s,
+  noise: F64 = 0.0,
+  // The reading is a pH instead, which is in proportion only to responses up to about this size.
+  ph_knee: F64? = none,
+}
 
 pub const ordinary = Plant { paths: [Path { delay: 4s, lags: [130.0, 20.0] }] }
 
@@ -61,7 +67,10 @@ pub fn Run.new(plant: Plant, seed: Int = 1) -> Run {
 }
 
 // What a perfect sensor would read.
-fn Run.value(self) -> F64 { 50.0 + @response }
+fn Run.value(self) -> F64 {
+  knee = @plant.ph_knee else return 50.0 + @response
+  7.0 + (@response / knee).asinh() / 10.0.ln()
+}
 
 pub fn Run.reading(edit self) -> F64 { @value() + @plant.noise * @rng.normal() }
 
