@@ -1,6 +1,8 @@
 // Processes whose reading isn't in proportion to the output.
 import autotune { Range, Settings, Trial, TrialFailure }
+import random
 import ./plant { Path, Plant, Run, usual }
+import ./process { spread_between }
 
 const acid = Plant { paths: [Path { delay: 10s, lags: [100.0, 5.0] }], noise: 0.005, ph_knee: 0.03 }
 const neutral = Settings { ..usual, target: 7.0, safe_readings: Range { low: 0.0, high: 14.0 } }
@@ -25,4 +27,35 @@ test "a pH loop whose gains ring is told to use a smaller step, and that works" 
     and failure is TrialFailure { reason: :ringing, .. }
     and "{failure}".contains("smaller step")
   expect tried(acid, 2.0, seed).verdict().size == 3
+}
+
+test "however curved a reading is, following a ringing trial's advice leads to a pass" {
+  var rng = random.new(1), rang = 0, misled = 0
+  for seed in 0..100 {
+    path = Path {
+      delay: rng.between(4, 20) * 1s,
+      lags: [spread_between(edit rng, 50.0, 300.0), spread_between(edit rng, 2.0, 10.0)],
+    }
+
+    plant = Plant { ..acid, paths: [path], ph_knee: spread_between(edit rng, 0.01, 0.3) }
+    var step = 20.0
+    loop {
+      trial = tried(plant, step, seed)
+      _ = trial.verdict() catch failure {
+        rang += 1
+        if not "{failure}".contains("smaller step") {
+          misled += 1
+          break
+        }
+
+        step /= 3.0
+        continue
+      }
+
+      break
+    }
+  }
+
+  expect rang > 20
+  expect misled == 0
 }
