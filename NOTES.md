@@ -8,7 +8,7 @@
 3. The experiment ends by my time limit, with gains or a reason. Once it has ended, it stays ended, and my output stays as it originally was.
 4. I'm offered gains only after as many consecutive cycles as I required have agreed, and I'm shown those cycles.
 5. The first cycle is never used.
-6. Either choice of gains brings my process to its target and holds it there. That leaves out a process that runs away by itself, one that rings for a long time (a damping ratio under about 0.25), a sensor that clips, a disturbance that repeats, and a small, quick response ahead of the main one. It includes a process that just drifts, and one that first moves the wrong way. With noise it's very likely, and not certain.
+6. Either choice of gains brings my process to its target and holds it there. That leaves out a process that runs away by itself, one that rings for a long time (a damping ratio under about 0.25), a sensor that clips, a disturbance that repeats, a small, quick response ahead of the main one, and a response that isn't in proportion to the output. It includes a process that just drifts, and one that first moves the wrong way. With noise it's very likely, and not certain.
 7. The tuner never widens its hysteresis beyond a quarter of the way from my target to my nearer safety limit, and never uses less than it started with.
 8. I'm offered gains only from consecutive cycles that agree by the rules below, however the hysteresis has changed, and that all ran with the hysteresis that I'm shown. So did the flip that began the first of them.
 9. Neither a controller nor a trial ever gives an output outside my range. For a controller that's the latest range that it accepted, from the moment that I set it. An unsafe reading stops either at once and for good, with my original output.

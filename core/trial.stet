@@ -31,7 +31,7 @@ pub TrialReason is Shown {
     match self {
       :still_running => "the trial is still running"
       :stopped(stop) => "{stop}"
-      :ringing => "the loop was ringing: use gentler gains, or if noise is the cause, a longer filter_time or a wider band"
+      :ringing => "the loop was ringing: use gentler gains or tune again with a smaller step, or if noise is the cause, use a longer filter_time or a wider band"
       :timed_out => "time ran out before the reading settled: allow more time or a wider band, remove disturbances, or use gentler gains if the reading kept swinging"
       :timed_out_at_an_end => "time ran out with the output at an end of its range: check the sensor and effect, or choose a target and a move that the output can reach"
     }
