@@ -1,5 +1,8 @@
 // Processes that first move the wrong way, along a quick path beside their main one.
-import ./plant { Path, Plant, lag_closing }
+import autotune { Settings }
+import random
+import ./plant { Path, Plant, lag_closing, usual }
+import ./process { spread_between }
 
 test "both choices hold a process that jumps the wrong way and then waits out a dead time" {
   plant = Plant {
@@ -10,4 +13,31 @@ test "both choices hold a process that jumps the wrong way and then waits out a 
   }
 
   expect plant.is_held_by_both(plant.tune().tuning())
+}
+
+fn draw_plant(edit rng: random.Rng) -> Plant {
+  main = Path {
+    delay: rng.between(5, 100) * 1s,
+    lags: [spread_between(edit rng, 5.0, 200.0), spread_between(edit rng, 0.1, 30.0)],
+  }
+
+  jump = Path {
+    gain: -spread_between(edit rng, 0.04, 0.7),
+    delay: if rng.chance(0.3) { main.delay * rng.below(50) / 100 } else { 0s },
+    lags: [spread_between(edit rng, 0.2, 6.0)],
+  }
+
+  Plant { paths: [main, jump] }
+}
+
+test "whatever the size and timing of a wrong-way jump, it gets gains that hold it" {
+  noise = each(0.0, 0.05)
+  var rng = random.new(1), unheld = 0
+  for seed in 0..400 {
+    plant = Plant { ..draw_plant(edit rng), noise }
+    tuning = plant.tune(Settings { ..usual, time_limit: 10h }, seed).tuning()
+    if not plant.is_held_by_both(tuning) { unheld += 1 }
+  }
+
+  expect unheld == 0
 }
