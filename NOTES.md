@@ -39,6 +39,7 @@
 - A cycle that's shorter than `min_period` is still used for corrections and for widening. If time runs out with one among the latest, `min_period` is named ahead of anything else that's wrong with them.
 - While `min_hysteresis` is 0, a flat-topped swing counts only if the reading started within 0.3 of its height from its mean. Otherwise it can't be told from a sensor that only says two values. So a dead time whose original output is at an end of its range needs a `min_hysteresis`, however small.
 - A swing with teeth or spikes, as from a process that first moves the wrong way, gets much less integral action than a square one.
+- If the reading seems to jump when the output flips, `kd` is limited so that at most half of a jump comes back through it, and `ki` is cut too. The jump is the part of the fifth harmonic that neither lags nor the measured noise explain, so a coarse sensor's steps can pass for one.
 - `holding_output` is the cycles' mean output, kept within the permitted range.
 - A process that can't be tuned keeps swinging until the time limit. The reason is "no crossing" if the output was still for the last quarter of the swing's time, and otherwise it's what was wrong with the latest cycles.
 

@@ -32,7 +32,8 @@ const max_scatter_per_height_of_two = 0.025
 
 // Noise that doesn't wander scatters an overtone by 4 times itself, over the square root of the
 // readings in a cycle. The hysteresis has allowed for that noise, so half as much again is let by.
-const max_scatter_per_noise = 6.0
+const scatter_per_noise = 4.0
+const max_scatter_per_noise = 1.5 * scatter_per_noise
 
 // Lags make a swing peak late, which gives its `corners` a cosine from 0 to 0.41. This leaves some
 // room for noise.
@@ -96,12 +97,37 @@ fn Cycle.corners(self) -> Harmonic {
   @overtones[1].advanced(-3.0 * @fundamental.phase()) / @height * 3.0
 }
 
+// The same for the fifth harmonic, whose sine is 1 for a square wave and 1/5 for a triangle.
+fn Cycle.ripple(self) -> Harmonic {
+  @overtones[3].advanced(-5.0 * @fundamental.phase()) / @height * 5.0
+}
+
+fn mean_of(cycles: [Cycle], harmonic_of: fn(Cycle) -> Harmonic) -> Harmonic {
+  var mean = Harmonic {}
+  for cycle in cycles { mean += harmonic_of(cycle) / F64(cycles.size) }
+  mean
+}
+
 // Whether the swing has teeth or spikes, which no dead time and lags could give it. Noise can bend
 // one cycle that way, so this goes by their mean shape.
 pub fn are_jagged(cycles: [Cycle]) -> Bool {
-  var corners = Harmonic {}
-  for cycle in cycles { corners += cycle.corners() / F64(cycles.size) }
+  corners = mean_of(cycles, cycle => cycle.corners())
   corners.sine < -1.0 / 3.0 or not lean_of_lags.has(corners.cosine)
+}
+
+// Roughly how far the reading jumps when the output flips, as a share of the swing. A jump can
+// cancel the third harmonic and make a swing look smooth, but the fifth then no longer follows from
+// the third. So this is how much of the fifth neither lags nor noise explain.
+pub fn jump_in(cycles: [Cycle], noise: F64) -> F64 {
+  corners = mean_of(cycles, cycle => cycle.corners())
+  ripple = mean_of(cycles, cycle => cycle.ripple())
+
+  // Lags turn the fifth twice as far as the third, and leave 1/5^n of it if they leave 1/3^n of
+  // that. This is exact for a square, a triangle and a parabola, and is close between them.
+  size = corners.height().pow(5.0.ln() / 3.0.ln())
+  from_lags = Harmonic { sine: size }.advanced(2.0 * corners.phase())
+  from_noise = 5.0 * scatter_per_noise * noise / mean_height(cycles) / mean_readings(cycles).sqrt()
+  max((ripple - from_lags).height() - from_noise, 0.0)
 }
 
 // A sensor that only ever says two values gives any process a flat-topped swing, like a dead
@@ -192,17 +218,20 @@ pub fn History.obstacle(self, settings: Settings, noise: F64, changed_at: Durati
 
 pub fn mean_height(cycles: [Cycle]) -> F64 { cycles.sum(cycle => cycle.height / F64(cycles.size)) }
 
+fn mean_readings(cycles: [Cycle]) -> F64 {
+  cycles.sum(cycle => F64(cycle.readings) / F64(cycles.size))
+}
+
 // Whether the overtones' standard deviation, from one cycle to another, is small enough.
 fn have_same_shape(cycles: [Cycle], noise: F64) -> Bool {
   count = F64(cycles.size)
   height = mean_height(cycles)
-  readings = cycles.sum(cycle => F64(cycle.readings) / count)
+  readings = mean_readings(cycles)
 
   // This is in shares of the height, since the square of a vast or a tiny swing wouldn't fit.
   var squares = 0.0
   for index in 0..4 {
-    var mean = Harmonic {}
-    for cycle in cycles { mean += cycle.overtones[index] / count }
+    mean = mean_of(cycles, cycle => cycle.overtones[index])
     squares += cycles.sum(cycle => ((cycle.overtones[index] - mean).height() / height).powi(2))
   }
 

@@ -24,6 +24,8 @@ pub data Response {
   sharpness: F64,
   // Whether any sharpness comes from teeth or spikes, and not from a flat top.
   is_jagged: Bool = false,
+  // The share of `gain` that comes as a jump, and so is still there at far higher frequencies.
+  jump: F64 = 0.0,
 }
 
 // kp, ki and kd for a response whose gain is 1 and whose period is 1 second.
@@ -50,11 +52,23 @@ table Shape | sharpness: F64 | cautious: Recipe    | brisk: Recipe {
 
 const filter_times_per_period = 60
 
-pub fn Response.cautious_gains(self) -> Gains { @blend(shape => shape.cautious) }
+// The controller answers a jump in the reading with `kd / filter_time` times as much output, which
+// makes the reading jump again. At most this share of a jump may come back that way. Nearer to 1
+// the loop rings, and much lower would cut the `kd` of processes that only have lags.
+const max_echo = 0.5
 
-pub fn Response.brisk_gains(self) -> Gains { @blend(shape => shape.brisk) }
+// Gains with too much echo are blended with these, which have no `kd`. A coarse sensor's steps can
+// pass for a jump, and its process may rely on `kd`, so these have little integral action either.
+const cautious_for_a_jump: Recipe = (0.18, 0.08, 0.0)
+const brisk_for_a_jump: Recipe = (0.22, 0.1, 0.0)
 
-fn Response.blend(self, recipe_of: fn(Shape) -> Recipe) -> Gains {
+pub fn Response.cautious_gains(self) -> Gains {
+  @blend(shape => shape.cautious, cautious_for_a_jump)
+}
+
+pub fn Response.brisk_gains(self) -> Gains { @blend(shape => shape.brisk, brisk_for_a_jump) }
+
+fn Response.blend(self, recipe_of: fn(Shape) -> Recipe, for_a_jump: Recipe) -> Gains {
   sharpest = if @is_jagged { Shape.jagged } else { Shape.square }
   shapes = [Shape.sine, Shape.parabola, Shape.triangle, sharpest]
   upper = shapes.first_where(shape => shape.sharpness > @sharpness) else sharpest
@@ -67,7 +81,14 @@ fn Response.blend(self, recipe_of: fn(Shape) -> Recipe) -> Gains {
     (@sharpness - lower.sharpness) / (upper.sharpness - lower.sharpness)
   }
 
-  (kp, ki, kd) = mix(recipe_of(lower), recipe_of(upper), share)
+  for_shape = mix(recipe_of(lower), recipe_of(upper), share)
+  echo = for_shape.2 * F64(filter_times_per_period) * @jump
+  (kp, ki, kd) = if echo > max_echo {
+    mix(for_a_jump, for_shape, max_echo / echo)
+  } else {
+    for_shape
+  }
+
   seconds = @period.float_seconds()
   Gains {
     kp: kp / @gain,

@@ -35,3 +35,17 @@ test "a stronger process gets smaller gains, and a slower one gets slower gains"
   expect Response { period: 120s, gain: 4.0, sharpness: 0.0 }.cautious_gains()
     == Gains { kp: kp / 4.0, ki: ki / 480.0, kd: kd * 30.0, filter_time: 2s }
 }
+
+test "a jump limits kd so that at most half of it comes back, and takes some ki away too" {
+  smooth = Response { period: 120s, gain: each(4.0, -4.0), sharpness: Shape.parabola.sharpness }
+  expect Response { ..smooth, jump: 0.09 }.brisk_gains() == smooth.brisk_gains()
+
+  jumpy = Response { ..smooth, jump: 0.4 }
+  (gains, unlimited) = each(
+    (jumpy.cautious_gains(), smooth.cautious_gains()),
+    (jumpy.brisk_gains(), smooth.brisk_gains()),
+  )
+
+  expect (0.4 * smooth.gain * gains.kd / gains.filter_time.float_seconds()).is_near(0.5, 1e-12)
+  expect 0.0 < gains.ki / unlimited.ki < 0.7
+}

@@ -1,7 +1,7 @@
 // What a successful experiment found.
 
 import math { pi }
-import ./cycles { Cycle, are_jagged }
+import ./cycles { Cycle, are_jagged, jump_in }
 import ./failure { Failure }
 import ./gains { Gains, Response }
 import ./settings { Effect, Settings }
@@ -57,6 +57,7 @@ pub fn tuning_from(cycles: [Cycle], noise: F64, hysteresis: F64, settings: Setti
     gain: effect.sign * gain,
     sharpness: third_gain / gain,
     is_jagged: are_jagged(cycles),
+    jump: jump_in(cycles, noise),
   }
 
   cautious = response.cautious_gains()
@@ -113,6 +114,7 @@ pub spec fn Tuning.follows_from_its_cycles(self, settings: Settings) -> Bool {
     gain: settings.effect.sign * gain,
     sharpness: third_gain / gain,
     is_jagged: are_jagged(@cycles),
+    jump: jump_in(@cycles, @noise),
   }
 
   identical(@height, @cycles.sum(cycle => cycle.height / count))
