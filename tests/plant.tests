@@ -4,7 +4,13 @@ import autotune { Controller, Gains, Range, Settings, Tuner, Tuning }
 import random
 
 // A dead time, and then a chain of lags in seconds.
-pub data Path { gain: F64 = 1.0, delay: Duration = 0s, lags: List<F64> }
+pub data Path {
+  gain: F64 = 1.0,
+  delay: Duration = 0s,
+  lags: List<F64>,
+  // Each lag is this many times as long while it falls.
+  slower_falling: F64 = 1.0,
+}
 
 // The lag that closes this share of its distance in a second.
 pub fn lag_closing(share: F64) -> F64 { -1.0 / (1.0 - share).ln() }
@@ -14,6 +20,9 @@ pub data Plant {
   paths: List<Path>,
   tick: Duration = 1s,
   noise: F64 = 0.0,
+  // The readings at these times are 2 too high, and so is any other by this chance.
+  glitches: List<Duration> = [],
+  glitch_chance: F64 = 0.0,
   // The reading is a pH instead, which is in proportion only to responses up to about this size.
   ph_knee: F64? = none,
 }
@@ -29,15 +38,21 @@ pub const usual = Settings {
   time_limit: 2h,
 }
 
-// Each tick, it closes `share` of the distance to its input.
-type Lag { share: F64, value: F64 = 0.0 }
+// Each tick, it closes one of these shares of the distance to its input.
+type Lag { rising: F64, falling: F64, value: F64 = 0.0 }
+
+fn share_closed(lag: F64, tick: Duration) -> F64 { 1.0 - (-tick.float_seconds() / lag).exp() }
 
 type Flow { gain: F64, in_transit: Deque<F64>, lags: List<Lag> }
 
 fn Flow.new(path: Path, tick: Duration) -> Flow {
   var in_transit = Deque<F64>()
   for _ in 0..path.delay / tick { in_transit.push_back(0.0) }
-  lags = path.lags.map(lag => Lag { share: 1.0 - (-tick.float_seconds() / lag).exp() })
+  lags = path.lags.map(lag => Lag {
+    rising: share_closed(lag, tick),
+    falling: share_closed(lag * path.slower_falling, tick),
+  })
+
   Flow { gain: path.gain, in_transit, lags }
 }
 
@@ -46,7 +61,7 @@ fn Flow.apply(edit self, drive: F64) -> F64 {
   @in_transit.push_back(@gain * drive)
   var signal = @in_transit.pop_front() else panic("one was just pushed")
   for edit lag in @lags {
-    lag.value += (signal - lag.value) * lag.share
+    lag.value += (signal - lag.value) * if signal > lag.value { lag.rising } else { lag.falling }
     signal = lag.value
   }
 
@@ -72,7 +87,10 @@ fn Run.value(self) -> F64 {
   7.0 + (@response / knee).asinh() / 10.0.ln()
 }
 
-pub fn Run.reading(edit self) -> F64 { @value() + @plant.noise * @rng.normal() }
+pub fn Run.reading(edit self) -> F64 {
+  is_glitch = @plant.glitches.has(@now) or @rng.chance(@plant.glitch_chance)
+  @value() + @plant.noise * @rng.normal() + if is_glitch { 2.0 } else { 0.0 }
+}
 
 // Runs for one tick.
 pub fn Run.apply(edit self, output: F64) {
