@@ -1,6 +1,8 @@
 // Swings whose corrections go too far, so that one output can't carry the reading past the target.
-import autotune { Settings }
-import ./plant { Path, Plant, ordinary, usual }
+import autotune { Effect, Settings, Tuner }
+import random
+import ./plant { Path, Plant, Run, ordinary, usual }
+import ./process { spread_between }
 
 test "two glitches don't stop an ordinary swing" {
   plant = Plant { ..ordinary, glitches: [39s, 51s] }
@@ -24,4 +26,74 @@ test "a process that cools ten times as slowly as it heats gets gains that hold 
   plant = Plant { paths: [Path { delay: 10s, lags: [100.0], slower_falling: 10.0 }] }
   settings = Settings { ..usual, step: each(5.0, 20.0, 50.0), time_limit: 10h }
   expect plant.is_held_by_both(plant.tune(settings).tuning())
+}
+
+test "however unequally a process rises and falls, it keeps swinging" {
+  var rng = random.new(1), stalled = 0, tuned = 0
+  for _ in 0..200 {
+    slower_falling = spread_between(edit rng, 0.1, 10.0)
+    lag = spread_between(edit rng, 30.0, 300.0) / min(slower_falling, 1.0)
+    plant = Plant { paths: [Path { delay: rng.between(4, 30) * 1s, lags: [lag], slower_falling }] }
+    settings = Settings { ..usual, step: spread_between(edit rng, 5.0, 50.0), time_limit: 10h }
+    _ = plant.tune(settings).tuning() catch :timed_out(obstacle) {
+      if obstacle == :no_crossing { stalled += 1 }
+      continue
+    }
+
+    tuned += 1
+  }
+
+  expect stalled == 0
+  expect tuned >= 195
+}
+
+type Seconds = Int where 1 <= it <= 40
+type Percent = Int where 1 <= it <= 99
+
+// How long the reading is above the target and then below it, in each cycle.
+type FalseCycles = List<(Seconds, Seconds)> where it.size <= 12
+
+// Gives the tuner cycles that have nothing to do with its output. Returns the time after them, and
+// the middle of each pair of outputs that the tuner used.
+fn mislead(edit tuner: Tuner, cycles: FalseCycles) -> (Duration, List<F64>) {
+  for second in 0..20 { _ = tuner.update(second * 1s, 50.0) }
+  var now = 20s, middles = List<F64>()
+  for (above, below) in [(10, 10)] + cycles {
+    var middle = 0.0
+    for (length, reading) in [(above, 51.0), (below, 49.0)] {
+      for _ in 0..length {
+        _ = tuner.update(now, reading)
+        now += 1s
+      }
+
+      middle += tuner.output() / 2.0
+    }
+
+    middles.push(middle)
+  }
+
+  (now, middles)
+}
+
+test "whatever the corrections, a swing carries on if any earlier outputs would carry it" (
+  cycles: FalseCycles,
+  choice: u8,
+  original: Percent,
+  step: Percent,
+  effect: Effect,
+) {
+  var tuner =
+    Tuner.new(Settings { ..usual, original_output: F64(original), step: F64(step), effect })
+  (start, middles) = mislead(edit tuner, cycles)
+  holding = middles[Int(choice) % middles.size]
+
+  var run = Run.new(Plant { paths: [Path { gain: 0.4 * effect.sign, delay: 5s, lags: [20.0] }] })
+  while tuner.is_running() {
+    reading = run.reading()
+    run.apply(50.0 + tuner.update(start + run.now, reading) - holding)
+  }
+
+  _ = tuner.tuning() catch reason {
+    expect reason is :timed_out(obstacle) and obstacle != :no_crossing
+  }
 }
