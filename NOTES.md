@@ -16,7 +16,8 @@
 11. While a trial runs, its outputs are exactly those that the controller gives for the same readings and targets.
 12. A change of range that's refused changes nothing.
 13. Setting the range that's already in force changes no later output.
-14. Gains never come from a cycle that's shorter than my `min_period`.
+14. Gains never come from a cycle that's shorter than my `min_period`, or from one during which the two outputs changed.
+15. Correcting a lopsided swing never stops it for good, if the outputs before that correction would still carry the reading past the target.
 
 ## Other rules
 ### The experiment
@@ -32,6 +33,8 @@
 - The two outputs start one `step` to each side of the original, cut short at the permitted range.
 - The first cycle starts at the first flip. It isn't used for corrections either.
 - A cycle is lopsided if the output is high for under 45% or over 55% of it. The outputs are then centered on its mean output, moving at most a quarter of the gap between them and a quarter of the way to an end of the permitted range, and they close in if that range is in the way. So they may end up more than `step` from the original.
+- A flip is overdue once it has taken three times as long as each of the latest cycles, or once as long as one that stalled. The output in use then goes back to what it was before the outputs were last centered, if that pushes harder. After twice that wait, it goes as far as it has ever been on that side. The other output stays where it is.
+- A cycle in which that moved an output has stalled, and counts as lopsided. At its end the outputs are centered halfway between the two that it ended with, one `step` to each side or less. For the rest of the experiment, each correction goes a quarter as far toward a cycle's mean output.
 - A cycle's height is that of the sine wave that best fits it, from peak to peak.
 - Cycles agree if the largest period and height are within `tolerance` of the smallest.
 - Their shapes have to agree too, whatever `tolerance` is. From cycle to cycle, the second to fifth harmonics may scatter by 4% of the height (2.5% if only two cycles are required), or by one and a half times what the measured noise explains if that's more.

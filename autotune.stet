@@ -61,6 +61,9 @@ pub type Tuner {
   claim if @stage is :swinging(swing) { @settings.permits(swing.relay.levels) }
   claim if @stage is :swinging(swing) { swing.relay.levels.low <= swing.relay.levels.high }
   claim if @stage is :swinging(swing) {
+    @settings.permits(swing.relay.previous) and @settings.permits(swing.relay.extremes)
+  }
+  claim if @stage is :swinging(swing) {
     is_allowed_hysteresis(swing.relay.hysteresis, swing.noise, @settings)
   }
   claim if @stage is :tuned(found) {
@@ -152,8 +155,8 @@ pub fn Tuner.update(edit self, now: Duration, reading: F64) -> F64 {
     @stage is :failed(:clock_went_backward)
   }
 
-  // The output flips just when a reading that's measured has passed the target, and it never moves
-  // in mid-swing otherwise.
+  // The output flips just when a reading that's measured has passed the target. In mid-swing it
+  // otherwise only moves if that flip is overdue, and then further the same way.
   spec is_measured = is_safe and is_in_time and (old @times)?.latest != now
   claim if old @stage is :swinging(before)
       and is_measured
@@ -162,7 +165,13 @@ pub fn Tuner.update(edit self, now: Duration, reading: F64) -> F64 {
       and if @stage is :swinging(after) { after.relay.is_pushing_up != before.relay.is_pushing_up }
   } else {
     @flips == old @flips
-      and if old @stage is :swinging(_) and @is_running() { identical(result, (old self).output()) }
+      and if old @stage is :swinging(before) and @stage is :swinging(after) {
+        after.relay.is_pushing_up == before.relay.is_pushing_up
+          and (identical(result, (old self).output())
+            or (is_measured
+              and @is_overdue(now - start)
+              and before.relay.is_stronger(result, (old self).output(), @settings)))
+      }
   }
 
   // `changed_at` is the time of the last reading that changed the hysteresis. Gains come only from
@@ -325,6 +334,7 @@ fn Tuner.measure(edit self, now: Duration, reading: F64) {
       )
       cycle = swing.add(@settings, elapsed, reading, @history.completed + 1) else {
         swing.narrow_if_overdue(@settings, elapsed, @history)
+        swing.strengthen_if_overdue(@settings, elapsed, @history)
         return
       }
 
@@ -385,6 +395,14 @@ spec fn Tuner.started(self) -> Duration? { @times?.first }
 // The time from the first reading to the latest, for claims.
 spec fn Tuner.elapsed(self) -> Duration {
   if @times is some(times) { times.latest - times.first } else { 0s }
+}
+
+// Whether the output hasn't flipped for three times as long as any of the latest cycles, or for as
+// long as any that stalled.
+spec fn Tuner.is_overdue(self, time: Duration) -> Bool {
+  @flips.last() is some(flip) and every cycle in @history.latest {
+    time - flip > cycle.period * if cycle.has_stalled { 1 } else { 3 }
+  }
 }
 
 // There are as many cycles as required, they're consecutive, none is the first, is lopsided or is

@@ -68,6 +68,9 @@ pub data Cycle {
   changes: Int,
   // The least that the reading changed by. For a sensor that reads in steps, that's one step.
   finest_change: F64,
+  // Whether an output was changed in mid-cycle, because its flip was overdue. `outputs` are then
+  // the ones that the cycle ended with.
+  has_stalled: Bool = false,
 }
 
 // The share of the cycle for which the output was high. Dividing whole numbers rounds only once, so
@@ -195,7 +198,7 @@ pub fn History.obstacle(self, settings: Settings, noise: F64, changed_at: Durati
   if not @latest.all(cycle => cycle.is_measurable()) { return :too_fast }
   if not @latest.all(cycle => cycle.is_clear_of(noise)) { return :lost_in_noise }
   if not @latest.all(cycle => cycle.is_resolved()) { return :too_coarse }
-  if not @latest.all(cycle => cycle.is_balanced()) { return :lopsided }
+  if not @latest.all(cycle => cycle.is_balanced() and not cycle.has_stalled) { return :lopsided }
 
   // A caller who sets `min_hysteresis` has allowed for the sensor's steps.
   if settings.min_hysteresis == 0.0 and @latest.any(cycle => cycle.may_be_two_valued()) {
@@ -256,6 +259,7 @@ pub spec fn support_gains(cycles: [Cycle], settings: Settings, noise: F64) -> Bo
   limit = 1.0 + settings.tolerance
   (every cycle in cycles {
     cycle.period >= settings.min_period
+      and not cycle.has_stalled
       and cycle.readings >= 10
       and cycle.changes >= 8
       and cycle.height > 4.0 * noise

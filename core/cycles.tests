@@ -81,6 +81,7 @@ test "one cycle that can't be trusted is enough, wherever it comes" {
     (Cycle { ..steady, height: 0.4 }, Obstacle.lost_in_noise),
     (Cycle { ..steady, finest_change: 0.67 }, Obstacle.too_coarse),
     (Cycle { ..steady, high_time: 44s }, Obstacle.lopsided),
+    (Cycle { ..steady, has_stalled: true }, Obstacle.lopsided),
   )
 
   var cycles = [steady; 4]

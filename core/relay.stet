@@ -14,6 +14,10 @@ const widening_factor = 3.0
 // height.
 const widened_per_height = 0.25
 
+// If a process rises ten times as fast as it falls, a correction goes three times too far, or six
+// times near an end of the range. It has to go less than twice too far for the swing to settle.
+const correction_after_a_stall = 0.25
+
 // How far the reading has to pass the target to flip the output, at first.
 pub fn hysteresis_for(settings: Settings, noise: F64) -> F64 {
   max(hysteresis_per_noise * noise, settings.min_hysteresis)
@@ -37,12 +41,23 @@ pub type Relay {
   pub readonly hysteresis: F64,
   // Whether the reading is being pushed up. For a cooler, that's done by the low level.
   pub readonly is_pushing_up: Bool,
+  // The levels before they were last centered.
+  pub readonly previous: Range,
+  // The lowest and the highest level so far.
+  pub readonly extremes: Range,
+  has_stalled: Bool = false,
 }
 
 // Starts by pushing `reading` toward the target.
 pub fn Relay.new(settings: Settings, hysteresis: F64, reading: F64) -> Relay {
   levels = levels_around(settings.original_output, settings.step, settings.permitted_outputs)
-  Relay { levels, hysteresis, is_pushing_up: reading <= settings.target }
+  Relay {
+    levels,
+    hysteresis,
+    is_pushing_up: reading <= settings.target,
+    previous: levels,
+    extremes: levels,
+  }
 }
 
 pub fn Relay.is_high(self, settings: Settings) -> Bool {
@@ -51,6 +66,11 @@ pub fn Relay.is_high(self, settings: Settings) -> Bool {
 
 pub fn Relay.output(self, settings: Settings) -> F64 {
   if @is_high(settings) { @levels.high } else { @levels.low }
+}
+
+// Whether `output` pushes the reading harder than `other` does, in the way that it's pushed.
+pub spec fn Relay.is_stronger(self, output: F64, other: F64, settings: Settings) -> Bool {
+  if @is_high(settings) { output > other } else { output < other }
 }
 
 // Whether the reading has gone more than the hysteresis past the target, in the way that it's
@@ -104,7 +124,13 @@ pub fn Relay.recenter(edit self, settings: Settings, duty: F64) {
 
   // The center moves at most halfway to either level. That keeps the old center between the new
   // levels, so one disturbed cycle is unlikely to leave them both on the same side of the target.
-  share = duty.clamp(0.25, 0.75)
+  full_share = duty.clamp(0.25, 0.75)
+  share = if @has_stalled {
+    0.5 + (full_share - 0.5) * correction_after_a_stall
+  } else {
+    full_share
+  }
+
   permitted = settings.permitted_outputs
 
   // The levels close in as they near an end of the range, so for the same reason the center moves
@@ -120,7 +146,26 @@ pub fn Relay.recenter(edit self, settings: Settings, duty: F64) {
 
   // Near an end of the range both sides shrink, since cutting one short would move the center.
   step = min(settings.step, min(center - permitted.low, permitted.high - center))
-  @levels = levels_around(center, step, permitted)
+  @previous = replace(edit @levels, levels_around(center, step, permitted))
+  @extremes = Range {
+    low: min(@extremes.low, @levels.low),
+    high: max(@extremes.high, @levels.high),
+  }
+}
+
+// Moves the level that's in use out to where it was in `earlier`, and says whether that's further.
+// The other level stays, since its earlier value might stall the swing in turn.
+pub fn Relay.strengthen(edit self, settings: Settings, earlier: Range) -> Bool {
+  if @is_high(settings) and earlier.high > @levels.high {
+    @levels.high = earlier.high
+  } else if not @is_high(settings) and earlier.low < @levels.low {
+    @levels.low = earlier.low
+  } else {
+    return false
+  }
+
+  @has_stalled = true
+  true
 }
 
 fn weighted_mean(levels: Range, share: F64) -> F64 {

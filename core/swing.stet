@@ -14,7 +14,12 @@ const spoiled_cycles = 2
 const overdue_periods = 3
 
 // A cycle that's under way. It has a `first_half` once the output has flipped back.
-type OpenCycle { start: Duration, first_half: Duration? = none, wave: Wave = Wave.new() }
+type OpenCycle {
+  start: Duration,
+  first_half: Duration? = none,
+  wave: Wave = Wave.new(),
+  has_stalled: Bool = false,
+}
 
 // Times are counted from the experiment's first reading.
 pub type Swing {
@@ -47,6 +52,7 @@ pub spec fn Swing.accounts_for(self, flips: [Duration], completed: Int) -> Bool 
   completed >= 0
     and flips.size == 2 * completed + (if open.first_half is none { 1 } else { 2 })
     and flips[2 * completed] == open.start
+    and flips.last() == @last_flip()
 }
 
 // If the reading completes a cycle, returns that cycle with the given number.
@@ -62,9 +68,10 @@ pub fn Swing.add(
   claim @has_reached(time)
   claim identical(@relay.hysteresis, old @relay.hysteresis)
 
-  // Only a lopsided cycle that's long enough to measure, isn't the first, and had one hysteresis
-  // throughout, moves the outputs.
+  // Only a cycle that stalled moves the outputs, or a lopsided one that's long enough to measure,
+  // isn't the first, and had one hysteresis throughout.
   claim identical(@relay.levels, old @relay.levels)
+    or (result is some(stalled) and stalled.has_stalled)
     or (result is some(done)
       and done.number > 1
       and done.start > @changed_at
@@ -101,9 +108,17 @@ pub fn Swing.add(
     readings: open.wave.readings,
     changes: open.wave.changes(),
     finest_change: open.wave.finest_change,
+    has_stalled: open.has_stalled,
   }
 
-  if @calls_for_correction(cycle) { @relay.recenter(settings, cycle.duty()) }
+  if cycle.has_stalled {
+    // Its duty only shows how long the tuner waited. Closing the gap between the outputs again
+    // leaves them halfway back to the earlier ones.
+    @relay.recenter(settings, 0.5)
+  } else if @calls_for_correction(cycle) {
+    @relay.recenter(settings, cycle.duty())
+  }
+
   @open = OpenCycle { start: time }
   cycle
 }
@@ -154,6 +169,29 @@ pub fn Swing.narrow_if_overdue(edit self, settings: Settings, time: Duration, hi
     @relay.narrow(settings, @noise)
     @changed_at = time
   }
+}
+
+// A correction may leave an output too weak to carry the reading past the target, and there would
+// then be no more cycles to correct it by. So that output goes back to what it was before, and if
+// that isn't enough, as far as it has ever been. Doing that at once would undo all of a cold
+// start's corrections.
+pub fn Swing.strengthen_if_overdue(
+  edit self,
+  settings: Settings,
+  time: Duration,
+  history: History,
+) {
+  still = time - (@last_flip() else return)
+  if not history.latest.all(cycle => still > wait_after(cycle)) { return }
+  is_long_overdue = history.latest.all(cycle => still > wait_after(cycle) * 2)
+  earlier = if is_long_overdue { @relay.extremes } else { @relay.previous }
+  if edit @open is some(open) and @relay.strengthen(settings, earlier) { open.has_stalled = true }
+}
+
+// How long a flip may take after this cycle. One that stalled has such a wait in it already, and
+// tripling that with each stall would soon outlast any time limit.
+fn wait_after(cycle: Cycle) -> Duration {
+  if cycle.has_stalled { cycle.period } else { cycle.period * overdue_periods }
 }
 
 // Whether the output has been still for the last quarter of the swing's time. Any experiment that

@@ -114,13 +114,18 @@ fn Record.swing_start(self) -> Int {
     else panic("the output never moved")
 }
 
-// The positions of the samples at which it moved after that.
+// The positions of the samples at which it moved after that, the other way from its last move.
 fn Record.flips(self) -> List<Int> {
   var flips = List<Int>()
+  var is_high = @samples[@swing_start()].output > @tuner.settings.original_output
   for at in @swing_start() + 1..@samples.size {
     // The flip that brings gains gives the original output, which may be where it already was.
     is_final = at == @samples.size - 1 and @is_tuned()
-    if is_final or @samples[at].output != @samples[at - 1].output { flips.push(at) }
+    move = @samples[at].output - @samples[at - 1].output
+    if is_final or (move != 0.0 and (move > 0.0) != is_high) {
+      flips.push(at)
+      is_high = not is_high
+    }
   }
 
   flips
@@ -275,8 +280,10 @@ test "the cycles are those between the flips that the caller saw, after the firs
         end.time - middle.time
       }
 
-    expect cycle.outputs.low == min(first.output, middle.output)
-    expect cycle.outputs.high == max(first.output, middle.output)
+    outputs = samples[..samples.size - 1].map(sample => sample.output)
+    expect cycle.outputs.low == outputs.min() and cycle.outputs.high == outputs.max()
+    expect cycle.has_stalled
+      == outputs.any(output => output != first.output and output != middle.output)
     expect cycle.readings == samples.size - 1
 
     changes = List.filled_by(
@@ -307,40 +314,75 @@ test "the cycles are those between the flips that the caller saw, after the firs
 
   if record.is_tuned() {
     expect record.tuner.tuning().cycles == record.shown.last_items(2 + script.extra_cycles)
+    expect not record.tuner.tuning().cycles.any(cycle => cycle.has_stalled)
     expect flips.size % 2 == 1
   }
 }
 
-// The outputs that should follow a cycle other than the first.
-fn outputs_after(cycle: Cycle, permitted: Range) -> Range {
+fn calls_for_correction(cycle: Cycle) -> Bool {
   is_lopsided =
     cycle.high_time * 100 < cycle.period * 45 or cycle.high_time * 100 > cycle.period * 55
-  if not is_lopsided or cycle.readings < 10 { return cycle.outputs }
+  is_lopsided and cycle.readings >= 10
+}
 
+// The outputs that should follow a cycle, if they're moved by this share of a full correction.
+fn outputs_after(cycle: Cycle, share: F64, permitted: Range) -> Range {
   Range { low, high } = cycle.outputs
   gap = high - low
   mean = low + gap * cycle.high_time.float_seconds() / cycle.period.float_seconds()
   middle = low + gap / 2.0
-  center = mean
-    .clamp(low + gap / 4.0, high - gap / 4.0)
-    .clamp(middle - (middle - permitted.low) / 4.0, middle + (permitted.high - middle) / 4.0)
+  center = (middle + share * (mean - middle).clamp(-gap / 4.0, gap / 4.0)).clamp(
+    middle - (middle - permitted.low) / 4.0,
+    middle + (permitted.high - middle) / 4.0,
+  )
   reach = min(10.0, min(center - permitted.low, permitted.high - center))
   Range { low: center - reach, high: center + reach }
 }
 
-test "the outputs move only after a lopsided cycle that's long enough and had one hysteresis" (
-  script: Script,
-) {
-  permitted = script.settings().permitted_outputs
-  var expected = Range { low: max(30.0, permitted.low), high: 50.0 }
+// The earlier pairs of outputs that a swing may go back to, once it has been still for this long.
+fn pairs_to_restore(earlier: [Range], latest: [Cycle], still: Duration) -> [Range] {
+  wait = latest.map(cycle => cycle.period * if cycle.has_stalled { 1 } else { 3 }).max() else 0s
+  if still > wait * 2 {
+    earlier
+  } else {
+    earlier.last_items(if still > wait { 1 } else { 0 })
+  }
+}
+
+test "the outputs move only to correct a lopsided cycle, or to get over a stall" (script: Script) {
+  Settings { permitted_outputs, required_cycles, .. } = script.settings()
   record = play(script)
   changes = record.changes()
-  for cycle in record.shown {
-    expect cycle.outputs.low.is_near(expected.low, 1e-9)
-    expect cycle.outputs.high.is_near(expected.high, 1e-9)
-    if not changes.any(change => cycle.start <= change.time < cycle.start + cycle.period) {
-      expected = outputs_after(cycle, permitted)
+  flips = record.flips()
+  start = record.swing_start()
+  var expected = Range { low: max(30.0, permitted_outputs.low), high: 50.0 }
+  var earlier = List<Range>(), share = 1.0, ended = 0, last_flip = 0s
+  var is_high = record.samples[start].output > 40.0
+  for at in start..record.samples.size - if record.is_tuned() { 1 } else { 0 } {
+    Sample { time, output, .. } = record.samples[at]
+    if flips.has(at) {
+      is_high = not is_high
+      last_flip = time
     }
+
+    if record.shown.get(ended) is some(cycle) and cycle.start + cycle.period == time {
+      ended += 1
+      if cycle.has_stalled {
+        earlier.push(replace(edit expected, outputs_after(cycle, 0.0, permitted_outputs)))
+        share = 0.25
+      } else if calls_for_correction(cycle)
+          and not changes.any(change => cycle.start <= change.time < time) {
+        earlier.push(replace(edit expected, outputs_after(cycle, share, permitted_outputs)))
+      }
+    }
+
+    latest = record.shown[..ended].last_items(required_cycles)
+    for pair in pairs_to_restore(earlier, latest, time - last_flip) {
+      if is_high { expected.high = max(expected.high, pair.high) }
+      if not is_high { expected.low = min(expected.low, pair.low) }
+    }
+
+    expect output.is_near(if is_high { expected.high } else { expected.low }, 1e-9)
   }
 }
 
