@@ -54,8 +54,10 @@ pub type Tuner {
   stage: Stage,
   times: Times? = none,
   history: History = History.new(),
-  // When the output flipped, counted from the first reading. Only proofs keep this.
+  // When the output flipped, and when the two outputs changed, counted from the first reading. Only
+  // proofs keep these.
   flips: ProofOnly<List<Duration>> = proof_only([]),
+  moves: ProofOnly<List<Duration>> = proof_only([]),
 }
   claim @settings.mistake() is none
   claim if @stage is :swinging(swing) { @settings.permits(swing.relay.levels) }
@@ -63,6 +65,7 @@ pub type Tuner {
   claim if @stage is :swinging(swing) {
     @settings.permits(swing.relay.previous) and @settings.permits(swing.relay.extremes)
   }
+  claim if @stage is :swinging(swing) { swing.relay.is_within_extremes() }
   claim if @stage is :swinging(swing) {
     is_allowed_hysteresis(swing.relay.hysteresis, swing.noise, @settings)
   }
@@ -103,9 +106,17 @@ pub type Tuner {
   claim if @stage is :measuring_noise(_) { @history.completed == 0 }
 
   // Cycle 1 runs from the first flip to the third, cycle 2 from there to the fifth, and so on.
-  claim every cycle in @history.latest { cycle.lies_between(@flips) }
+  claim every cycle in @history.latest { cycle.lies_between(@flips) and cycle.period > 0s }
   claim if @stage is :measuring_noise(_) { @flips.is_empty() }
   claim if @stage is :swinging(swing) { swing.accounts_for(@flips, @history.completed) }
+
+  // A cycle in which the two outputs changed is marked as having stalled.
+  claim every move in @moves { move <= @elapsed() }
+  claim every cycle in @history.latest {
+    cycle.start + cycle.period <= @elapsed() and (cycle.has_stalled or cycle.avoids(@moves))
+  }
+  claim if @stage is :measuring_noise(_) { @moves.is_empty() }
+  claim if @stage is :swinging(swing) { swing.accounts_for_moves(@moves) }
 
   // Gains come from the latest cycles, and only if those support them.
   claim if @stage is :tuned(found) { identical(found.cycles, @history.latest) }
@@ -169,10 +180,23 @@ pub fn Tuner.update(edit self, now: Duration, reading: F64) -> F64 {
         after.relay.is_pushing_up == before.relay.is_pushing_up
           and (identical(result, (old self).output())
             or (is_measured
-              and @is_overdue(now - start)
+              and @is_overdue(now - start, 1)
               and before.relay.is_stronger(result, (old self).output(), @settings)))
       }
   }
+
+  // `moves` has every change of the two outputs, and `extremes` never forgets one of them.
+  claim if old @stage is :swinging(before) and @stage is :swinging(after) {
+    (after.relay.levels == before.relay.levels or @moves == old @moves + [now - start])
+      and after.relay.extremes.low <= before.relay.extremes.low
+      and after.relay.extremes.high >= before.relay.extremes.high
+  }
+
+  claim @moves == old @moves or @moves == old @moves + [now - start]
+
+  // No correction keeps the swing waiting for good. Once a flip is long overdue, the output pushes
+  // as hard as any before it.
+  claim if is_measured and @flips == old @flips { @pushes_hardest_if_long_overdue(now - start) }
 
   // `changed_at` is the time of the last reading that changed the hysteresis. Gains come only from
   // cycles whose first flip was later than that, and with the hysteresis that has held since.
@@ -275,7 +299,7 @@ pub fn Tuner.tuning(self) -> Tuning fails Failure {
   }
 
   claim if succeeds {
-    every cycle in result.cycles { cycle.lies_between(@flips) }
+    every cycle in result.cycles { cycle.lies_between(@flips) and cycle.avoids(@moves) }
   }
 
   claim succeeds == (@stage is :tuned(_))
@@ -311,6 +335,10 @@ fn Tuner.measure(edit self, now: Duration, reading: F64) {
     @is_running() or @stage is :tuned(_) | :failed(:too_noisy(_)) | :failed(:out_of_scale)
   }
 
+  claim if (old @times)?.latest != now and @flips == old @flips {
+    @pushes_hardest_if_long_overdue(now - ((old self).started() else now))
+  }
+
   // A coarse clock gives several readings the same time. Only the first is measured.
   if @times?.latest == now { return }
   first = @times?.first else now
@@ -332,12 +360,15 @@ fn Tuner.measure(edit self, now: Duration, reading: F64) {
           @flips
         }
       )
+      spec levels = swing.relay.levels
       cycle = swing.add(@settings, elapsed, reading, @history.completed + 1) else {
         swing.narrow_if_overdue(@settings, elapsed, @history)
         swing.strengthen_if_overdue(@settings, elapsed, @history)
+        @moves = proof_only(if swing.relay.levels == levels { @moves } else { @moves + [elapsed] })
         return
       }
 
+      @moves = proof_only(if swing.relay.levels == levels { @moves } else { @moves + [elapsed] })
       @history.add(cycle, @settings)
       if @history.obstacle(@settings, swing.noise, swing.changed_at) is none {
         prove are_good_evidence(@history.latest, @settings)
@@ -397,11 +428,21 @@ spec fn Tuner.elapsed(self) -> Duration {
   if @times is some(times) { times.latest - times.first } else { 0s }
 }
 
-// Whether the output hasn't flipped for three times as long as any of the latest cycles, or for as
-// long as any that stalled.
-spec fn Tuner.is_overdue(self, time: Duration) -> Bool {
+// Whether the latest flip was more than this many waits ago. A wait is three times as long as any
+// of the latest cycles, or once as long as any that stalled.
+spec fn Tuner.is_overdue(self, time: Duration, waits: Int) -> Bool {
   @flips.last() is some(flip) and every cycle in @history.latest {
-    time - flip > cycle.period * if cycle.has_stalled { 1 } else { 3 }
+    time - flip > (if cycle.has_stalled { cycle.period } else { cycle.period * 3 }) * waits
+  }
+}
+
+// If a flip is two waits late, the output is the furthest that it has been on that side.
+spec fn Tuner.pushes_hardest_if_long_overdue(self, time: Duration) -> Bool {
+  if @stage is :swinging(swing) and @is_overdue(time, 2) {
+    Range { low, high } = swing.relay.extremes
+    @output() == if swing.relay.is_high(@settings) { high } else { low }
+  } else {
+    true
   }
 }
 

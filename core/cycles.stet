@@ -148,6 +148,11 @@ pub spec fn Cycle.lies_between(self, flips: [Duration]) -> Bool {
     and @period == flips[first + 2] - flips[first]
 }
 
+// Whether none of the times falls between the cycle's first flip and its last.
+pub spec fn Cycle.avoids(self, times: [Duration]) -> Bool {
+  every time in times { time <= @start or time >= @start + @period }
+}
+
 // The cycles that gains would come from, which are the latest `required_cycles` after the first.
 pub type History { pub readonly completed: Int = 0, pub readonly latest: List<Cycle> = [] }
   claim @completed >= 0 and (@latest.is_empty() or @latest.size < @completed)

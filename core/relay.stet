@@ -68,6 +68,10 @@ pub fn Relay.output(self, settings: Settings) -> F64 {
   if @is_high(settings) { @levels.high } else { @levels.low }
 }
 
+pub spec fn Relay.is_within_extremes(self) -> Bool {
+  [@levels, @previous].all(pair => @extremes.low <= pair.low and pair.high <= @extremes.high)
+}
+
 // Whether `output` pushes the reading harder than `other` does, in the way that it's pushed.
 pub spec fn Relay.is_stronger(self, output: F64, other: F64, settings: Settings) -> Bool {
   if @is_high(settings) { output > other } else { output < other }

@@ -55,6 +55,12 @@ pub spec fn Swing.accounts_for(self, flips: [Duration], completed: Int) -> Bool 
     and flips.last() == @last_flip()
 }
 
+// Whether the cycle that's under way is marked, if the two outputs have changed since it began.
+pub spec fn Swing.accounts_for_moves(self, moves: [Duration]) -> Bool {
+  open = @open else return moves.is_empty()
+  open.has_stalled or every move in moves { move <= open.start }
+}
+
 // If the reading completes a cycle, returns that cycle with the given number.
 pub fn Swing.add(
   edit self,
