@@ -1,6 +1,6 @@
 # Notes
 ## Open questions
-- Should a controller take a new range that leaves out `original_output`? For now that's refused, since rule 9 needs a stop to give that output and to stay in range. So a controller whose original output is 50 can't be kept under 45. Allowing it would mean stopping with some other output.
+None.
 
 ## Rules that must always hold
 1. I'm never told to set an output outside the range that I permitted.
@@ -18,6 +18,7 @@
 13. Setting the range that's already in force changes no later output.
 14. Gains never come from a cycle that's shorter than my `min_period`, or from one during which the two outputs changed.
 15. Correcting a lopsided swing never stops it for good, if the outputs before that correction would still carry the reading past the target.
+16. An ordinary process that gets good gains still gets them, about as soon, after any change to the package.
 
 ## Other rules
 ### The experiment
@@ -58,7 +59,7 @@
 ### The trial
 - The first leg begins at the first reading. The reading that settles a leg belongs to that leg alone, and so does its output, so the next leg counts ringing and overshoot afresh from the reading after.
 - A stretch's outputs are the controller's for each of its readings. That includes the trial's last reading, though that call returns the original output.
-- Overshoot is measured over the whole leg, including its stretch.
+- Overshoot is measured over the whole leg, including its stretch, but leaves out a reading at a repeated time.
 - Readings within the band, and outputs between the ends of their range, don't reset the count toward ringing.
 - If one reading could end a trial in several ways, whatever stops the controller comes first, then the time limit, then ringing, and passing comes last.
 - When time runs out, the output that's judged to be at an end of its range is the one that was being applied until then.

@@ -30,7 +30,8 @@ pub data SettledLeg {
   highest_output: F64,
   mean_output: F64,
   // The furthest that the reading passed the target, in the direction that the target moved, or 0.
-  // The first leg has none, since its target didn't move.
+  // It leaves out a reading at a repeated time. The first leg has none, since its target didn't
+  // move.
   overshoot: F64?,
 }
 
