@@ -413,7 +413,7 @@ fn stage_after_swing(settings: Settings, noise: F64, hysteresis: F64, agreeing: 
 // What an experiment that's still running is waiting for.
 fn Tuner.obstacle(self, elapsed: Duration) -> Obstacle {
   :swinging(swing) = @stage else return :too_few_readings
-  if swing.is_stalled(elapsed) { return :no_crossing }
+  if swing.has_stopped(elapsed) { return :no_crossing }
 
   // The claims on Tuner prove that this panic is never reached.
   @history.obstacle(@settings, swing.noise, swing.changed_at)

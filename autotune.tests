@@ -188,7 +188,7 @@ test "a reading at a repeated time neither flips the output nor counts toward th
 }
 
 // The swing has 4,000 seconds, so its last quarter starts at 3,010.
-test "a swing is stalled once the output has been still for more than its last quarter" {
+test "a swing has stopped once the output has been still for more than its last quarter" {
   (last_flip, expected) =
     each((3010s - 1us, Obstacle.no_crossing), (3010s, Obstacle.too_few_cycles))
   var tuner = after_noise(Settings { ..oven, time_limit: 4010s }, 0.0)

@@ -202,7 +202,7 @@ fn wait_after(cycle: Cycle) -> Duration {
 
 // Whether the output has been still for the last quarter of the swing's time. Any experiment that
 // succeeds has at least six half cycles, so that's longer than one of them could have been.
-pub fn Swing.is_stalled(self, time: Duration) -> Bool {
+pub fn Swing.has_stopped(self, time: Duration) -> Bool {
   last_flip = @last_flip() else return true
   time - last_flip > (time - @start) / 4
 }

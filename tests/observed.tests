@@ -386,7 +386,7 @@ test "the outputs move only to correct a lopsided cycle, or to get over a stall"
   }
 }
 
-test "a swing is called stalled only if it was still for the last quarter of its time" (
+test "a swing is called stopped only if it was still for the last quarter of its time" (
   script: Script,
 ) {
   record = play(script)
