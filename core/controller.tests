@@ -94,6 +94,10 @@ test "it refuses bad settings, and a starting output that isn't permitted" {
   expect Controller.new(heater, plain_gains, each(0.0, 100.0)).is_running()
 }
 
+test "it checks even a setting that only the experiment uses" {
+  expect started(settings: Settings { ..heater, min_period: -1s }) fails :setting(:min_period)
+}
+
 test "it refuses a gain that isn't finite or has the wrong sign, and a negative filter time" {
   settings = Settings { ..heater, effect: each(:raises, :lowers) }
   sign = settings.effect.sign

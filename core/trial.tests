@@ -1,4 +1,5 @@
 import ./samples { heater, plain_gains, plain_tuning }
+import ./settings { Range }
 
 fn planned(move: F64 = 5.0, band: F64 = 0.5, gains: Gains = plain_gains) -> Trial {
   Trial.new(heater, plain_tuning, gains, move, band)
@@ -46,6 +47,27 @@ test "one reading outside the band starts the stretch again" {
   moved = trial.verdict()[1]
   expect end == 1002s and moved.settling_time == 101s
   expect moved.overshoot is some(overshoot) and overshoot.is_near(0.6, 1e-12)
+}
+
+test "a stray reading at a repeated time starts the stretch again, but isn't an overshoot" {
+  settings = Settings {
+    ..heater,
+    target: 50.0,
+    safe_readings: Range { low: 0.0, high: 100.0 },
+    original_output: 50.0,
+    time_limit: 2h,
+  }
+
+  tuning = Tuning { ..plain_tuning, period: 10s, holding_output: 50.0, noise: 0.0 }
+  var trial = Trial.new(settings, tuning, plain_gains, move: 5.0, band: 0.5)
+  for second in 0..=97 {
+    expect trial.is_running()
+    _ = trial.update(second * 1s, if trial.settled_legs().size == 1 { 55.0 } else { 50.0 })
+    if second == 35 { _ = trial.update(35s, 70.0) }
+  }
+
+  moved = trial.verdict()[1]
+  expect moved.settling_time == 6s and moved.overshoot == 0.0
 }
 
 test "a reading that never moves times out with the output at an end, and one leg can be read" {
@@ -146,6 +168,11 @@ test "it refuses what the controller does" {
     5.0,
     0.5,
   ) fails :starting_output
+}
+
+test "it checks even a setting that only the experiment uses" {
+  settings = Settings { ..heater, min_period: -1s }
+  expect Trial.new(settings, plain_tuning, plain_gains, 5.0, 0.5) fails :setting(:min_period)
 }
 
 test "it refuses a band that's too narrow, a move that's too small, and a band that isn't safe" {

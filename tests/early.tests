@@ -39,3 +39,13 @@ test "a cycle may be exactly as long as min_period, but no shorter" {
     and "{reason}".starts_with("time ran out")
     and "{reason}".contains("min_period")
 }
+
+test "min_period is named only once there are enough cycles to judge" {
+  settings = Settings { ..usual, min_period: 57s }
+  expect ordinary.tune(Settings { ..settings, time_limit: 200s }).tuning() fails :timed_out(
+    :too_few_cycles
+  )
+  expect ordinary.tune(Settings { ..settings, time_limit: 250s }).tuning() fails :timed_out(
+    :below_min_period
+  )
+}

@@ -28,6 +28,15 @@ test "a process that cools ten times as slowly as it heats gets gains that hold 
   expect plant.is_held_by_both(plant.tune(settings).tuning())
 }
 
+test "that process gets its gains at 1,000 seconds, and so does its mirror image" {
+  (effect, kp) = each((Effect.raises, "25.78"), (Effect.lowers, "-25.78"))
+  path = Path { gain: effect.sign, delay: 10s, lags: [100.0], slower_falling: 10.0 }
+  tuning = Plant { paths: [path] }.tune(Settings { ..usual, effect }).tuning()
+  expect tuning.cycles.map(cycle => cycle.number) == [7, 8, 9]
+  expect tuning.cycles[2].start + tuning.cycles[2].period == 1000s
+  expect tuning.cautious.kp.to_fixed(2) == kp
+}
+
 test "however unequally a process rises and falls, it keeps swinging" {
   var rng = random.new(1), stalled = 0, tuned = 0
   for _ in 0..200 {
