@@ -3,35 +3,39 @@ import autotune { Gains, Settings, Tuning }
 import random
 import /core/gains as recipes
 import ./margins { peak_sensitivity, worst_peak }
-import ./process {
-  Model, Process, at_rest, draw_model, experiment, spread_between, tick, tick_seconds,
+import ./simulators/chain {
+  Chain, ChainSimulator, at_rest, draw_chain, experiment, tick, tick_seconds,
 }
+import ./simulators/draws { spread_between }
 
-const models: List<Model> = [
-  Model { delay: 2.0, noise: 0.001 },
-  Model { delay: 2.0, lags: [0.2] },
-  Model { delay: 2.0, lags: [0.4, 0.4] },
-  Model { delay: 1.0, lags: [1.0] },
-  Model { delay: 1.0, lags: [50.0] },
-  Model { delay: 1.0, lags: [2.0, 2.0] },
-  Model { delay: 0.2, lags: [20.0, 20.0] },
-  Model { lags: [1.0, 1.0, 1.0] },
-  Model { lags: [1.0, 1.0, 1.0, 1.0, 1.0, 1.0, 1.0, 1.0] },
-  Model { delay: 1.0, integrates: true },
-  Model { delay: 1.0, lags: [1.0], integrates: true },
-  Model { delay: 0.2, lags: [10.0], integrates: true },
+const models: List<Chain> = [
+  Chain { delay: 2.0, noise: 0.001 },
+  Chain { delay: 2.0, lags: [0.2] },
+  Chain { delay: 2.0, lags: [0.4, 0.4] },
+  Chain { delay: 1.0, lags: [1.0] },
+  Chain { delay: 1.0, lags: [50.0] },
+  Chain { delay: 1.0, lags: [2.0, 2.0] },
+  Chain { delay: 0.2, lags: [20.0, 20.0] },
+  Chain { lags: [1.0, 1.0, 1.0] },
+  Chain { lags: [1.0, 1.0, 1.0, 1.0, 1.0, 1.0, 1.0, 1.0] },
+  Chain { delay: 1.0, integrates: true },
+  Chain { delay: 1.0, lags: [1.0], integrates: true },
+  Chain { delay: 0.2, lags: [10.0], integrates: true },
 ]
 
 // The size of the error at each tick, for 40 periods after a sudden load.
-fn errors_after_load(model: Model, tuning: Tuning, gains: Gains) -> List<F64> {
-  var plant = Process.new(Model { ..model, noise: 0.0 }, model.rest_output), errors = List<F64>()
+fn errors_after_load(model: Chain, tuning: Tuning, gains: Gains) -> List<F64> {
+  var simulator = ChainSimulator.new(Chain { ..model, noise: 0.0 }, model.rest_output)
+  var errors = List<F64>()
   var integral = 0.0, filtered = 0.0
   for _ in 0..tuning.period * 40 / tick {
-    error = -plant.value
+    error = -simulator.value
     integral += error * tick_seconds
     rate = (error - filtered) / (gains.filter_time + tick).float_seconds()
     filtered += rate * tick_seconds
-    plant.apply(model.rest_output + 1.0 + gains.kp * error + gains.ki * integral + gains.kd * rate)
+    simulator.apply(
+      model.rest_output + 1.0 + gains.kp * error + gains.ki * integral + gains.kd * rate
+    )
     errors.push(error.abs())
   }
 
@@ -74,7 +78,7 @@ test "those limits hold for nearly all of a grid of 96 processes, and the rest c
     for lag in [0.2, 0.6, 2.0, 6.0] {
       for lags in [[lag, 0.0, 0.0], [lag, lag / 4.0, 0.0], [lag, lag, 0.0], [lag, lag, lag]] {
         for integrates in [false, true] {
-          model = Model { delay, lags, integrates }
+          model = Chain { delay, lags, integrates }
           tuning = experiment(model).tuning()
           cautious.push(peak_sensitivity(model, tuning.cautious))
           brisk.push(peak_sensitivity(model, tuning.brisk))
@@ -87,11 +91,11 @@ test "those limits hold for nearly all of a grid of 96 processes, and the rest c
   expect brisk.count(peak => peak >= 2.0) <= 7 and brisk.all(peak => peak < 2.3)
 }
 
-fn stronger(model: Model, factor: F64) -> Model { Model { ..model, gain: model.gain * factor } }
+fn stronger(model: Chain, factor: F64) -> Chain { Chain { ..model, gain: model.gain * factor } }
 
 // This checks margins.tests, and not the package.
 test "a simulated loop goes unstable just where its peak sensitivity says" {
-  model = each(models[3], models[7], models[10], Model { delay: 0.2, damping: 0.5 })
+  model = each(models[3], models[7], models[10], Chain { delay: 0.2, damping: 0.5 })
   tuning = experiment(model).tuning()
   var factor = 1.0
   while peak_sensitivity(stronger(model, factor), tuning.brisk).is_finite() { factor *= 1.05 }
@@ -107,38 +111,38 @@ test "a simulated loop goes unstable just where its peak sensitivity says" {
 // frequency, where it's 1 / (1 - ki * tick / 2).
 test "the peak sensitivity of the simplest loop is what the theory says" {
   gains = Gains { kp: 0.0, ki: 1.0 / tick_seconds, kd: 0.0, filter_time: 0s }
-  expect peak_sensitivity(Model {}, gains).is_near(2.0, 1e-6)
+  expect peak_sensitivity(Chain {}, gains).is_near(2.0, 1e-6)
 }
 
 test "cautious gains survive a process that's become half or twice as strong" {
   model = each(models)
   tuning = experiment(model).tuning()
   expect settles(
-    errors_after_load(Model { ..model, gain: each(0.5, 2.0) }, tuning, tuning.cautious)
+    errors_after_load(Chain { ..model, gain: each(0.5, 2.0) }, tuning, tuning.cautious)
   )
 }
 
 test "brisk gains survive a process that's become half as strong again" {
   model = each(models)
   tuning = experiment(model).tuning()
-  expect settles(errors_after_load(Model { ..model, gain: 1.5 }, tuning, tuning.brisk))
+  expect settles(errors_after_load(Chain { ..model, gain: 1.5 }, tuning, tuning.brisk))
 }
 
 test "gains that were found through noise hold the target too" {
   model = each(models)
   noise = experiment(model).tuning().height * each(0.01, 0.04)
-  tuning = experiment(Model { ..model, noise }).tuning()
+  tuning = experiment(Chain { ..model, noise }).tuning()
   expect settles(errors_after_load(model, tuning, tuning.cautious))
   expect settles(errors_after_load(model, tuning, tuning.brisk))
 }
 
 test "both choices hold a process that overshoots by itself" {
-  model = Model { delay: each(0.2, 2.0), damping: 0.5, integrates: each(false, true) }
+  model = Chain { delay: each(0.2, 2.0), damping: 0.5, integrates: each(false, true) }
   tuning = experiment(model).tuning()
   expect settles(errors_after_load(model, tuning, each(tuning.cautious, tuning.brisk)))
 }
 
-const boiler = Model { delay: 2.0, lags: [0.2], lead: -3.5, integrates: true }
+const boiler = Chain { delay: 2.0, lags: [0.2], lead: -3.5, integrates: true }
 
 test "both choices hold a process that first moves the wrong way" {
   tuning = experiment(boiler).tuning()
@@ -151,7 +155,7 @@ test "whichever way a process first jumps, it gets gains that hold it" {
   var rng = random.new(1), peaks = List<F64>()
   for _ in 0..200 {
     lead = direction * spread_between(edit rng, 0.05, 10.0)
-    model = Model { ..draw_model(edit rng), lead }
+    model = Chain { ..draw_chain(edit rng), lead }
     if worst_peak(model, experiment(model)) is some(peak) { peaks.push(peak) }
   }
 
@@ -173,7 +177,7 @@ test "whatever the process, any gains that are offered hold the target" (
   smoothing: Scale?,
   seed: u16,
 ) {
-  model = Model {
+  model = Chain {
     delay: seconds(times[0]) / 4.0,
     lags: [seconds(times[1]), seconds(times[2]) / 2.0, seconds(times[3]) / 10.0],
     integrates,
@@ -195,11 +199,11 @@ test "whatever the process, any gains that are offered hold the target" (
 test "noise can eat into the margins, but the gains still hold the target" {
   (model, seed) = each(
     (
-      Model { delay: seconds(5) / 4.0, lags: [seconds(18), 0.01, 0.002], noise: seconds(9) / 10.0 },
+      Chain { delay: seconds(5) / 4.0, lags: [seconds(18), 0.01, 0.002], noise: seconds(9) / 10.0 },
       29,
     ),
     (
-      Model {
+      Chain {
         delay: 0.005,
         lags: [seconds(1), seconds(2) / 2.0, seconds(7) / 10.0],
         integrates: true,
@@ -218,7 +222,7 @@ test "noise can eat into the margins, but the gains still hold the target" {
 // The generated test found this too. Its cycles have few readings, and a tenth of their height is
 // noise.
 test "a fast and noisy process is held, though its brisk gains ring" {
-  model = Model {
+  model = Chain {
     delay: seconds(5) / 4.0,
     lags: [seconds(1), seconds(1) / 2.0, 0.002],
     rest_output: 58.0,
@@ -233,7 +237,7 @@ test "a fast and noisy process is held, though its brisk gains ring" {
 
 // And this. Noise makes one of its three cycles look jagged.
 test "a noisy dead time isn't given a jagged swing's slow gains" {
-  model = Model {
+  model = Chain {
     delay: seconds(20) / 4.0,
     lags: [0.02, 0.01, 0.002],
     noise: seconds(18) / 10.0,
@@ -246,7 +250,7 @@ test "a noisy dead time isn't given a jagged swing's slow gains" {
 
 // The generated test found this as well. Noise makes even its mean shape look jagged.
 test "nor is a fast process left far from its target if noise makes it look jagged" {
-  model = Model {
+  model = Chain {
     delay: seconds(0) / 4.0,
     lags: [seconds(1), seconds(1) / 2.0, seconds(2) / 10.0],
     noise: seconds(21) / 10.0,
@@ -273,7 +277,7 @@ test "a dead time settles whether or not it's taken to be jagged" {
 test "however noisy a dead time is, its gains settle it promptly" {
   var rng = random.new(1), slow = 0
   for seed in 0..100 {
-    model = Model {
+    model = Chain {
       delay: spread_between(edit rng, 0.5, 4.0),
       noise: spread_between(edit rng, 0.3, 1.5),
       smoothing: spread_between(edit rng, 0.02, 1.0),
@@ -287,21 +291,21 @@ test "however noisy a dead time is, its gains settle it promptly" {
 }
 
 test "a cooler's gains are a heater's, negated" {
-  model = Model { delay: 1.0, lags: [5.0] }
+  model = Chain { delay: 1.0, lags: [5.0] }
   heater = experiment(model).tuning().brisk
-  cooler = experiment(Model { ..model, gain: -1.0 }, Settings { ..at_rest, effect: :lowers })
+  cooler = experiment(Chain { ..model, gain: -1.0 }, Settings { ..at_rest, effect: :lowers })
   expect cooler.tuning().brisk == Gains { ..heater, kp: -heater.kp, ki: -heater.ki, kd: -heater.kd }
 }
 
 test "gains follow the reading's units, until they can't be represented" {
-  model = Model { delay: 1.0, lags: [5.0] }
+  model = Chain { delay: 1.0, lags: [5.0] }
   kp = experiment(model).tuning().brisk.kp
-  expect (experiment(Model { ..model, gain: 1e-100 }).tuning().brisk.kp / 1e100).is_near(kp, 1e-9)
-  expect experiment(Model { ..model, gain: 1e-310 }).tuning() fails :out_of_scale
+  expect (experiment(Chain { ..model, gain: 1e-100 }).tuning().brisk.kp / 1e100).is_near(kp, 1e-9)
+  expect experiment(Chain { ..model, gain: 1e-310 }).tuning() fails :out_of_scale
 }
 
 test "a coarse sensor gets advice and not false gains, and the advice works" {
-  model = Model { delay: 0.04, lags: [0.4, 12.0], sensor_step: 0.44, noise: 0.012 }
+  model = Chain { delay: 0.04, lags: [0.4, 12.0], sensor_step: 0.44, noise: 0.012 }
   expect experiment(model).tuning() fails :timed_out(:too_coarse)
 
   tuning = experiment(model, Settings { ..at_rest, min_hysteresis: 0.88 }).tuning()
@@ -309,12 +313,12 @@ test "a coarse sensor gets advice and not false gains, and the advice works" {
 }
 
 test "a flawless square wave is refused, since a sensor with two values gives the same readings" {
-  expect experiment(Model { delay: 2.0 }).tuning() fails :timed_out(:too_coarse)
+  expect experiment(Chain { delay: 2.0 }).tuning() fails :timed_out(:too_coarse)
 }
 
 // Counted in readings, its lags are 250, 105 and 4, its dead time is 2, and its noise is smoothed
 // over 17. The first 20 readings show only about half of that noise.
-const smoothed = Model {
+const smoothed = Chain {
   gain: 1.4,
   delay: 0.04,
   lags: [5.0, 2.1, 0.08],
@@ -325,7 +329,7 @@ const smoothed = Model {
 const lenient = Settings { ..at_rest, noise_time: 10 * tick, tolerance: 0.2, time_limit: 5m }
 
 // Whether there were gains. If there were, they have to be sound.
-fn is_tuned_soundly(model: Model, settings: Settings, seed: Int) -> Bool {
+fn is_tuned_soundly(model: Chain, settings: Settings, seed: Int) -> Bool {
   tuning = experiment(model, settings, u16(seed)).tuning() catch :timed_out(_) { return false }
   expect peak_sensitivity(model, tuning.cautious) < 2.0
   expect peak_sensitivity(model, tuning.brisk) < 3.0
@@ -367,7 +371,7 @@ test "a swing that's bent by wandering noise is explained, and the advice works"
 test "gains are sound on hundreds of other processes whose noise wanders" {
   var rng = random.new(1), tuned = 0
   for seed in 0..300 {
-    quiet = Model {
+    quiet = Chain {
       delay: spread_between(edit rng, 0.01, 1.0),
       lags: [spread_between(edit rng, 0.5, 10.0), spread_between(edit rng, 0.1, 4.0)],
       integrates: rng.chance(0.25),
@@ -375,7 +379,7 @@ test "gains are sound on hundreds of other processes whose noise wanders" {
 
     height = experiment(quiet, lenient).tuning().height catch _ { continue }
     noise = height * spread_between(edit rng, 0.02, 2.0)
-    model = Model { ..quiet, noise, smoothing: spread_between(edit rng, 0.02, 1.0) }
+    model = Chain { ..quiet, noise, smoothing: spread_between(edit rng, 0.02, 1.0) }
     if is_tuned_soundly(model, lenient, seed) { tuned += 1 }
   }
 

@@ -1,21 +1,26 @@
 // Processes whose reading isn't in proportion to the output.
 import autotune { Range, Settings, Trial, TrialFailure }
 import random
-import ./plant { Path, Plant, Run, usual }
-import ./process { spread_between }
+import ./simulators/draws { spread_between }
+import ./simulators/multipath { Multipath, MultipathSimulator, Path, usual }
 
-const acid = Plant { paths: [Path { delay: 10s, lags: [100.0, 5.0] }], noise: 0.005, ph_knee: 0.03 }
+const acid = Multipath {
+  paths: [Path { delay: 10s, lags: [100.0, 5.0] }],
+  noise: 0.005,
+  ph_knee: 0.03,
+}
+
 const neutral = Settings { ..usual, target: 7.0, safe_readings: Range { low: 0.0, high: 14.0 } }
 
-// Tunes the plant, and tries the cautious gains straight away.
-fn tried(plant: Plant, step: F64, seed: Int) -> Trial {
+// Tunes the process, and tries the cautious gains straight away.
+fn tried(model: Multipath, step: F64, seed: Int) -> Trial {
   settings = Settings { ..neutral, step }
-  var run = Run.new(plant, seed)
-  tuning = run.tune(settings).tuning()
+  var simulator = MultipathSimulator.new(model, seed)
+  tuning = simulator.tune(settings).tuning()
   var trial = Trial.new(settings, tuning, tuning.cautious, move: 0.5, band: 0.1)
   while trial.is_running() {
-    reading = run.reading()
-    run.apply(trial.update(run.now, reading))
+    reading = simulator.reading()
+    simulator.apply(trial.update(simulator.now, reading))
   }
 
   trial
@@ -37,10 +42,10 @@ test "however curved a reading is, following a ringing trial's advice leads to a
       lags: [spread_between(edit rng, 50.0, 300.0), spread_between(edit rng, 2.0, 10.0)],
     }
 
-    plant = Plant { ..acid, paths: [path], ph_knee: spread_between(edit rng, 0.01, 0.3) }
+    model = Multipath { ..acid, paths: [path], ph_knee: spread_between(edit rng, 0.01, 0.3) }
     var step = 20.0
     loop {
-      trial = tried(plant, step, seed)
+      trial = tried(model, step, seed)
       _ = trial.verdict() catch failure {
         rang += 1
         if not "{failure}".contains("smaller step") {

@@ -1,10 +1,10 @@
 // Processes with a small, quick response ahead of their main one.
 import autotune { Settings }
-import ./plant { Path, Plant, lag_closing, ordinary, usual }
+import ./simulators/multipath { Multipath, Path, lag_closing, ordinary, usual }
 
 // A probe that's near its heater, so that this share of the output reaches it in seconds.
-fn probe(early: F64) -> Plant {
-  Plant {
+fn probe(early: F64) -> Multipath {
+  Multipath {
     paths: [
       Path { delay: 60s, lags: [100.0, 20.0] },
       Path { gain: early, delay: 4s, lags: [lag_closing(1.0 / 6.0)] },
@@ -15,9 +15,9 @@ fn probe(early: F64) -> Plant {
 const patient = Settings { ..usual, min_period: 60s }
 
 test "with min_period, a probe's quick cycles don't get it unstable gains" {
-  plant = probe(0.05)
-  tuning = plant.tune(patient).tuning() catch :timed_out(_) { return }
-  expect plant.is_held_by_both(tuning)
+  model = probe(0.05)
+  tuning = model.tune(patient).tuning() catch :timed_out(_) { return }
+  expect model.is_held_by_both(tuning)
 }
 
 test "a probe that only has quick cycles is told to raise min_hysteresis" {

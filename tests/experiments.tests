@@ -2,10 +2,10 @@
 import autotune { Effect, Gains, Range, Settings, Tuner }
 import math { pi }
 import random
-import ./process { Load, Model, at_rest, draw_model, experiment }
+import ./simulators/chain { Chain, Load, at_rest, draw_chain, experiment }
 
-const heater = Model { delay: 1.0, lags: [5.0] }
-const tank = Model { delay: 1.0, integrates: true }
+const heater = Chain { delay: 1.0, lags: [5.0] }
+const tank = Chain { delay: 1.0, integrates: true }
 
 // Its swing is a triangle, which lasts four dead times and reaches one step to each side.
 test "a tank swings as the theory says" {
@@ -18,7 +18,7 @@ test "a tank swings as the theory says" {
 
 test "a heater's period is what the theory says, and so is a cooler's" {
   (gain, effect) = each((1.0, Effect.raises), (-1.0, Effect.lowers))
-  tuning = experiment(Model { ..heater, gain }, Settings { ..at_rest, effect }).tuning()
+  tuning = experiment(Chain { ..heater, gain }, Settings { ..at_rest, effect }).tuning()
   expect tuning.period.float_seconds().is_near(10.0 * (2.0 * 0.2.exp() - 1.0).ln(), 0.1)
 }
 
@@ -31,17 +31,17 @@ test "the supporting cycles follow each other with no gap" {
 }
 
 test "a swing that builds up slowly is waited for" {
-  expect experiment(Model { delay: 0.5, lags: [30.0, 30.0] }).tuning().cycles[0].number > 4
+  expect experiment(Chain { delay: 0.5, lags: [30.0, 30.0] }).tuning().cycles[0].number > 4
 }
 
 test "a noisy process is measured too" {
-  tuning = experiment(Model { ..heater, noise: 0.1 }, seed: u16(each(0..20))).tuning()
+  tuning = experiment(Chain { ..heater, noise: 0.1 }, seed: u16(each(0..20))).tuning()
   expect tuning.noise.is_near(0.1, 0.015)
   expect tuning.period.float_seconds().is_near(4.3, 0.3)
 }
 
 test "a disconnected output never gets gains" {
-  model = Model { gain: 0.0, noise: each(0.0, 1.0) }
+  model = Chain { gain: 0.0, noise: each(0.0, 1.0) }
   settings = Settings { ..at_rest, noise_time: 0s, required_cycles: 2, tolerance: 0.9 }
   expect experiment(model, settings, u16(each(0..10))).tuning() fails :timed_out(_)
 }
@@ -54,15 +54,15 @@ test "a target that's out of reach is explained, and so is the wrong effect" {
 const narrow = Settings { ..at_rest, safe_readings: Range { low: -40.0, high: 10.0 } }
 
 test "a process that's still warming up isn't just told to filter its perfect sensor" {
-  tuner = experiment(Model { delay: 1.0, lags: [2.0], earlier_output: 20.0 }, narrow)
+  tuner = experiment(Chain { delay: 1.0, lags: [2.0], earlier_output: 20.0 }, narrow)
   expect tuner.tuning() fails reason and "{reason}".contains("let the process settle")
 }
 
 test "whatever fails only because it was warming up gets advice that works" {
   var rng = random.new(1), misled = 0
   for _ in 0..100 {
-    settled = Model { ..draw_model(edit rng), integrates: false }
-    warming = Model { ..settled, earlier_output: 20.0 }
+    settled = Chain { ..draw_chain(edit rng), integrates: false }
+    warming = Chain { ..settled, earlier_output: 20.0 }
     _ = experiment(warming, narrow).tuning() catch reason {
       if "{reason}".contains("let the process settle") {
         _ = experiment(settled, narrow).tuning()
@@ -79,11 +79,11 @@ test "whatever fails only because it was warming up gets advice that works" {
 
 test "a tank that can't be drained is stopped at its safety limit" {
   settings = Settings { ..at_rest, safe_readings: Range { low: -500.0, high: 500.0 } }
-  expect experiment(Model { ..tank, rest_output: 35.0 }, settings).tuning() fails :unsafe_reading(_)
+  expect experiment(Chain { ..tank, rest_output: 35.0 }, settings).tuning() fails :unsafe_reading(_)
 }
 
 test "a process that's faster than its sensor is explained, and the advice works" {
-  model = Model { lags: [1.0] }
+  model = Chain { lags: [1.0] }
   expect experiment(model).tuning() fails :timed_out(:too_fast)
   expect experiment(model, Settings { ..at_rest, min_hysteresis: 2.0 }).tuning().height > 3.0
 }
@@ -96,7 +96,7 @@ test "too short an experiment is explained, and its cycles can still be seen" {
 
 test "a lopsided swing is corrected, whichever way it leans" {
   (gain, effect) = each((1.0, Effect.raises), (-1.0, Effect.lowers))
-  model = Model { ..each(heater, tank), gain, rest_output: each(41.0, 46.0, 58.0) }
+  model = Chain { ..each(heater, tank), gain, rest_output: each(41.0, 46.0, 58.0) }
   tuning = experiment(model, Settings { ..at_rest, effect }).tuning()
   expect tuning.holding_output.is_near(model.rest_output, 0.5)
   for cycle in tuning.cycles {
@@ -107,13 +107,13 @@ test "a lopsided swing is corrected, whichever way it leans" {
 }
 
 test "from a cold start at full power, the levels close in on what's needed" {
-  model = Model { delay: 0.5, lags: [10.0, 2.0], rest_output: each(3.0, 20.0, 80.0, 97.0) }
+  model = Chain { delay: 0.5, lags: [10.0, 2.0], rest_output: each(3.0, 20.0, 80.0, 97.0) }
   tuning = experiment(model, Settings { ..at_rest, original_output: 0.0, step: 100.0 }).tuning()
   expect tuning.holding_output.is_near(model.rest_output, 0.5)
 }
 
 test "a brief disturbance doesn't stall a swing that's near the end of the permitted range" {
-  model = Model { ..heater, rest_output: 10.0, load: Load { amount: 8.0, start: 16s, length: 6s } }
+  model = Chain { ..heater, rest_output: 10.0, load: Load { amount: 8.0, start: 16s, length: 6s } }
   tuning = experiment(model, Settings { ..at_rest, original_output: 10.0 }).tuning()
   expect tuning.holding_output.is_near(10.0, 0.5)
 }
@@ -124,7 +124,7 @@ test "wherever a swing is in the permitted range, it outlasts a brief disturbanc
   settings = Settings { ..at_rest, original_output: holding, step, time_limit: 1h }
   var rng = random.new(1), stalls = 0
   for _ in 0..100 {
-    calm = Model { ..draw_model(edit rng), rest_output: holding }
+    calm = Chain { ..draw_chain(edit rng), rest_output: holding }
     cycle = experiment(calm, settings).tuning().cycles[0]
     load = Load {
       amount: step * if rng.chance(0.5) { 0.9 } else { -0.9 },
@@ -132,7 +132,7 @@ test "wherever a swing is in the permitted range, it outlasts a brief disturbanc
       length: cycle.period,
     }
 
-    _ = experiment(Model { ..calm, load }, settings).tuning() catch reason {
+    _ = experiment(Chain { ..calm, load }, settings).tuning() catch reason {
       if reason is :timed_out(:no_crossing) | :unsafe_reading(_) { stalls += 1 }
     }
   }
@@ -143,7 +143,7 @@ test "wherever a swing is in the permitted range, it outlasts a brief disturbanc
 test "a swing that only needs correcting keeps the hysteresis that it started with" {
   var rng = random.new(1)
   for _ in 0..100 {
-    model = Model { ..draw_model(edit rng), rest_output: 41.0 + 18.0 * rng.float() }
+    model = Chain { ..draw_chain(edit rng), rest_output: 41.0 + 18.0 * rng.float() }
     tuning = experiment(model).tuning() catch :timed_out(:height_unsettled) { continue }
     expect tuning.hysteresis == 4.0 * tuning.noise
   }
@@ -151,7 +151,7 @@ test "a swing that only needs correcting keeps the hysteresis that it started wi
 
 test "the first cycle isn't used for a correction" {
   settings = Settings { ..at_rest, required_cycles: 1000, time_limit: 2m }
-  tuner = experiment(Model { ..tank, rest_output: 55.0 }, settings)
+  tuner = experiment(Chain { ..tank, rest_output: 55.0 }, settings)
   [second, third, ..] = tuner.latest_cycles() else panic("too few cycles")
   expect second.number == 2 and second.outputs == Range { low: 40.0, high: 60.0 }
   expect third.outputs.low.is_near(45.0, 0.1) and third.outputs.high.is_near(65.0, 0.1)

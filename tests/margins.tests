@@ -1,11 +1,11 @@
 // How near a controlled process is to instability, worked out from how it answers sine waves.
 //
-// Every signal changes once a tick, as in process.tests, so the formulas are exact for those
+// Every signal changes once a tick, as in a `ChainSimulator`, so the formulas are exact for its
 // processes. control.tests checks them against a simulation. A sensor that measures less often is
 // approximated, by the mean age of its measurements.
 import autotune { Gains, Tuner }
 import math { pi, tau }
-import ./process { Model, tick_seconds }
+import ./simulators/chain { Chain, tick_seconds }
 
 data Complex { real: F64, imaginary: F64 = 0.0 }
 
@@ -37,7 +37,7 @@ fn delayed(frequency: F64, ticks: Int = 1) -> Complex {
 
 fn rate_of_change(frequency: F64) -> Complex { (one - delayed(frequency)) / tick_seconds }
 
-fn through_process(model: Model, frequency: F64) -> Complex {
+fn through_process(model: Chain, frequency: F64) -> Complex {
   rate = rate_of_change(frequency)
 
   // An output first shows in the next tick's reading.
@@ -66,7 +66,7 @@ const frequencies = 1500
 
 // The most that the controller magnifies a disturbance by, at any frequency. Under 2 is the usual
 // aim, and over 3 rings badly. It's infinite if the loop is unstable.
-pub fn peak_sensitivity(model: Model, gains: Gains) -> F64 {
+pub fn peak_sensitivity(model: Chain, gains: Gains) -> F64 {
   ratio = (pi / tick_seconds / lowest_frequency).pow(1.0 / F64(frequencies))
   var peak = 0.0
 
@@ -84,7 +84,7 @@ pub fn peak_sensitivity(model: Model, gains: Gains) -> F64 {
 }
 
 // The larger of the two choices' peak sensitivities, or none if there are no gains.
-pub fn worst_peak(model: Model, tuner: Tuner) -> F64? {
+pub fn worst_peak(model: Chain, tuner: Tuner) -> F64? {
   tuning = tuner.tuning() catch _ { return none }
   max(peak_sensitivity(model, tuning.cautious), peak_sensitivity(model, tuning.brisk))
 }

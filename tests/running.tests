@@ -1,16 +1,16 @@
 // Runs the controller on a simulated oven, and beside a plain version of its rules.
 import autotune { Controller, Effect, Gains, Range, Settings }
 import /core/samples { heater }
-import ./oven { Oven, oven_settings }
+import ./simulators/oven { OvenSimulator, oven_settings }
 
 test "a cold oven reaches its target without passing 195, even if it's read every 5 seconds" {
   interval = each(1s, 5s)
   settings = Settings { ..oven_settings, safe_readings: Range { low: 0.0, high: 220.0 } }
   for seed in 0..200 {
-    var warm = Oven.new(50.0, seed)
+    var warm = OvenSimulator.new(50.0, seed)
     tuning = warm.tune()
 
-    var oven = Oven.new(0.0, 200 + seed)
+    var oven = OvenSimulator.new(0.0, 200 + seed)
     var controller = Controller.new(settings, tuning.cautious, tuning.holding_output)
     while oven.now < 1h {
       if oven.now % interval == 0s { _ = controller.update(oven.now, oven.reading()) }
@@ -30,7 +30,7 @@ test "an oven that's kept under 45% for twenty minutes comes back without passin
 
   gains = Gains { kp: 1.9, ki: 0.0136, kd: 69.5, filter_time: 2.6s }
   for seed in 0..200 {
-    var oven = Oven.new(160.0 / 3.0, seed)  // This holds exactly 180 degrees.
+    var oven = OvenSimulator.new(160.0 / 3.0, seed)  // This holds exactly 180 degrees.
     var controller = Controller.new(settings, gains, 53.3)
     while oven.now <= 6000s {
       if oven.now == 600s {

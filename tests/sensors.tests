@@ -2,13 +2,14 @@
 import autotune { Range, Settings }
 import random
 import ./margins { worst_peak }
-import ./process { Model, Sampling, at_rest, draw_model, experiment, spread_between, tick }
+import ./simulators/chain { Chain, Sampling, at_rest, draw_chain, experiment, tick }
+import ./simulators/draws { spread_between }
 
 // It measures only four times in each cycle, so its rounded swing looks square.
-const slowly_measured = Model { delay: 0.1, lags: [2.0, 8.0], noise: 0.001, sampling: :held(100) }
+const slowly_measured = Chain { delay: 0.1, lags: [2.0, 8.0], noise: 0.001, sampling: :held(100) }
 
 test "a sensor that seldom measures is refused, however often it's read" {
-  model = Model { ..slowly_measured, sampling: each(Sampling.held(100), Sampling.bursts(100)) }
+  model = Chain { ..slowly_measured, sampling: each(Sampling.held(100), Sampling.bursts(100)) }
   expect experiment(model).tuning() fails :timed_out(:too_coarse)
 }
 
@@ -16,10 +17,10 @@ test "however seldom a sensor measures, any gains that are offered are sound" {
   is_held = each(true, false)
   var rng = random.new(1), peaks = List<F64>()
   for seed in 0..200 {
-    perfect = draw_model(edit rng)
+    perfect = draw_chain(edit rng)
     swing = experiment(perfect).tuning()
     interval = 1 + swing.period / tick * rng.between(1, 50) / 100
-    model = Model {
+    model = Chain {
       ..perfect,
       noise: 0.01 * swing.height,
       sampling: if is_held { :held(interval) } else { :bursts(interval) },
@@ -35,16 +36,16 @@ test "however seldom a sensor measures, any gains that are offered are sound" {
 }
 
 // Its swing is less than a step high, so the sensor only ever says 0 or 4.
-const coarse_tank = Model { delay: 0.1, lags: [0.05], integrates: true, sensor_step: 4.0 }
+const coarse_tank = Chain { delay: 0.1, lags: [0.05], integrates: true, sensor_step: 4.0 }
 const between_steps = Settings { ..at_rest, target: 1.0 }
 
 test "a filter or a jitter doesn't get a coarse sensor false gains" {
-  model = each(Model { ..coarse_tank, filter: 0.02 }, Model { ..coarse_tank, jitter: 0.001 })
+  model = each(Chain { ..coarse_tank, filter: 0.02 }, Chain { ..coarse_tank, jitter: 0.001 })
   expect (worst_peak(model, experiment(model, between_steps)) else 0.0) < 3.0
 }
 
 test "a sensor that only says two values is explained, and the advice works" {
-  model = Model { ..coarse_tank, filter: 0.02 }
+  model = Chain { ..coarse_tank, filter: 0.02 }
   expect experiment(model, between_steps).tuning() fails :timed_out(:two_valued)
 
   advised = Settings { ..between_steps, min_hysteresis: 8.0 }
@@ -52,7 +53,7 @@ test "a sensor that only says two values is explained, and the advice works" {
 }
 
 test "a true dead time needs that advice only if it started near the top or bottom of its swing" {
-  conveyor = Model { delay: 2.0, lags: [0.2], noise: 0.01 }
+  conveyor = Chain { delay: 2.0, lags: [0.2], noise: 0.01 }
   side = each(-1.0, 1.0)
   expect experiment(conveyor, Settings { ..at_rest, target: 7.0 * side }).tuning().period < 5s
 
@@ -72,9 +73,9 @@ test "however coarse a sensor is, and however its steps are hidden, any gains ar
   is_filtered = each(true, false)
   var rng = random.new(1), peaks = List<F64>()
   for seed in 0..200 {
-    perfect = draw_model(edit rng)
+    perfect = draw_chain(edit rng)
     step = min(experiment(perfect).tuning().height * spread_between(edit rng, 0.1, 10.0), 100.0)
-    model = Model {
+    model = Chain {
       ..perfect,
       sensor_step: step,
       filter: if is_filtered { spread_between(edit rng, 0.02, 0.2) } else { 0.0 },

@@ -2,13 +2,14 @@
 import autotune { Range, Settings, Tuner }
 import random
 import ./margins { worst_peak }
-import ./process {
-  Model, Process, at_rest, draw_model, experiment, spread_between, tick, tick_seconds,
+import ./simulators/chain {
+  Chain, ChainSimulator, at_rest, draw_chain, experiment, tick, tick_seconds,
 }
+import ./simulators/draws { spread_between }
 
 // A water bath that's read once a second. Here a tick stands for a second, and a reading of 0 for
 // 60 degrees.
-const bath = Model {
+const bath = Chain {
   gain: 1.5,
   delay: 5.0 * tick_seconds,
   lags: [1800.0 * tick_seconds, 20.0 * tick_seconds],
@@ -29,7 +30,7 @@ const for_bath = Settings {
 }
 
 test "a bath whose sensor smooths its readings gets sound gains with the default settings" {
-  model = each(bath, Model { ..bath, noise: 0.05, smoothing: 10.0 * tick_seconds })
+  model = each(bath, Chain { ..bath, noise: 0.05, smoothing: 10.0 * tick_seconds })
   var tuned = 0
   for seed in 0..200 {
     tuner = experiment(model, for_bath, u16(seed))
@@ -46,7 +47,7 @@ test "whatever its sensor's smoothing, a slow process needs no guess at min_hyst
   settings = Settings { ..for_bath, time_limit: 12 * hour }
   var rng = random.new(1), refused = 0
   for seed in 0..200 {
-    model = Model {
+    model = Chain {
       ..bath,
       delay: spread_between(edit rng, 1.0, 30.0) * tick_seconds,
       lags: [
@@ -89,17 +90,17 @@ test "a hysteresis that starts beyond that stays as it is" {
   }
 
   for seed in 0..200 {
-    var process = Process.new(bath, 25.0, u16(seed)), tuner = Tuner.new(settings), now = 0s
+    var simulator = ChainSimulator.new(bath, 25.0, u16(seed)), tuner = Tuner.new(settings), now = 0s
     while tuner.is_running() {
       before = tuner.output()
-      reading = process.reading()
+      reading = simulator.reading()
       output = tuner.update(now, reading)
       if before != 25.0 {
         is_past = if before > 25.0 { reading > 1.5 } else { reading < -1.5 }
         expect (output != before) == is_past
       }
 
-      process.apply(output)
+      simulator.apply(output)
       now += tick
     }
 
@@ -110,7 +111,7 @@ test "a hysteresis that starts beyond that stays as it is" {
 // `experiment` checks that it ends in time, with the original output.
 test "a dead heater gets no gains, however its sensor's noise wanders" {
   for seed in 0..200 {
-    expect experiment(Model { ..bath, gain: 0.0 }, for_bath, u16(seed)).tuning() fails :timed_out(_)
+    expect experiment(Chain { ..bath, gain: 0.0 }, for_bath, u16(seed)).tuning() fails :timed_out(_)
   }
 }
 
@@ -130,7 +131,7 @@ test "the hysteresis that was found makes the next experiment quicker" {
 
 // Its reading can't get more than 10 from the target, but for the noise.
 test "a swing isn't left stalled by a hysteresis that its outputs can't reach" {
-  conveyor = Model { delay: 1.0, lags: [0.2], noise: 1.5, smoothing: 0.4 }
+  conveyor = Chain { delay: 1.0, lags: [0.2], noise: 1.5, smoothing: 0.4 }
   settings = Settings { ..at_rest, min_hysteresis: 6.0, noise_time: 10 * tick, time_limit: 5m }
   for seed in 0..50 {
     _ = experiment(conveyor, settings, u16(seed)).tuning() catch reason {
@@ -157,10 +158,10 @@ test "whatever runs out of time only because of noise is told how to get a large
   settings = Settings { ..at_rest, noise_time: 10 * tick, time_limit: 5m }
   var rng = random.new(1), refused = 0, misled = 0
   for seed in 0..200 {
-    quiet = draw_model(edit rng)
+    quiet = draw_chain(edit rng)
     height = experiment(quiet, settings).tuning().height catch _ { continue }
     noise = height * spread_between(edit rng, 0.1, 1.0)
-    model = Model { ..quiet, noise, smoothing: spread_between(edit rng, 0.05, 1.0) }
+    model = Chain { ..quiet, noise, smoothing: spread_between(edit rng, 0.05, 1.0) }
     tuner = experiment(model, settings, u16(seed))
     _ = tuner.tuning() catch reason {
       if reason is :timed_out(obstacle) and obstacle != :too_few_cycles {

@@ -1,6 +1,6 @@
 // One stall, second by second, on readings that take no notice of the output.
 import autotune { Range, Settings, Tuner }
-import ./plant { usual }
+import ./simulators/multipath { usual }
 
 // The reading is 50 at first, and has each of these values from its time on.
 const readings = [

@@ -1,21 +1,21 @@
 // Swings whose corrections go too far, so that one output can't carry the reading past the target.
 import autotune { Effect, Settings, Tuner }
 import random
-import ./plant { Path, Plant, Run, ordinary, usual }
-import ./process { spread_between }
+import ./simulators/draws { spread_between }
+import ./simulators/multipath { Multipath, MultipathSimulator, Path, ordinary, usual }
 
 test "two glitches don't stop an ordinary swing" {
-  plant = Plant { ..ordinary, glitches: [39s, 51s] }
-  expect plant.is_held_by_both(plant.tune().tuning())
+  model = Multipath { ..ordinary, glitches: [39s, 51s] }
+  expect model.is_held_by_both(model.tune().tuning())
 }
 
 test "nearly every run with occasional glitches gets gains, and they all hold" {
   set_time_limit(120s)
-  plant = Plant { ..ordinary, tick: 100ms, noise: 0.02, glitch_chance: 0.003 }
+  model = Multipath { ..ordinary, tick: 100ms, noise: 0.02, glitch_chance: 0.003 }
   var tuned = 0
   for seed in 0..200 {
-    tuning = plant.tune(usual, seed).tuning() catch :timed_out(_) { continue }
-    expect plant.is_held_by_both(tuning)
+    tuning = model.tune(usual, seed).tuning() catch :timed_out(_) { continue }
+    expect model.is_held_by_both(tuning)
     tuned += 1
   }
 
@@ -23,15 +23,15 @@ test "nearly every run with occasional glitches gets gains, and they all hold" {
 }
 
 test "a process that cools ten times as slowly as it heats gets gains that hold it" {
-  plant = Plant { paths: [Path { delay: 10s, lags: [100.0], slower_falling: 10.0 }] }
+  model = Multipath { paths: [Path { delay: 10s, lags: [100.0], slower_falling: 10.0 }] }
   settings = Settings { ..usual, step: each(5.0, 20.0, 50.0), time_limit: 10h }
-  expect plant.is_held_by_both(plant.tune(settings).tuning())
+  expect model.is_held_by_both(model.tune(settings).tuning())
 }
 
 test "that process gets its gains at 1,000 seconds, and so does its mirror image" {
   (effect, kp) = each((Effect.raises, "25.78"), (Effect.lowers, "-25.78"))
   path = Path { gain: effect.sign, delay: 10s, lags: [100.0], slower_falling: 10.0 }
-  tuning = Plant { paths: [path] }.tune(Settings { ..usual, effect }).tuning()
+  tuning = Multipath { paths: [path] }.tune(Settings { ..usual, effect }).tuning()
   expect tuning.cycles.map(cycle => cycle.number) == [7, 8, 9]
   expect tuning.cycles[2].start + tuning.cycles[2].period == 1000s
   expect tuning.cautious.kp.to_fixed(2) == kp
@@ -42,9 +42,12 @@ test "however unequally a process rises and falls, it keeps swinging" {
   for _ in 0..200 {
     slower_falling = spread_between(edit rng, 0.1, 10.0)
     lag = spread_between(edit rng, 30.0, 300.0) / min(slower_falling, 1.0)
-    plant = Plant { paths: [Path { delay: rng.between(4, 30) * 1s, lags: [lag], slower_falling }] }
+    model = Multipath {
+      paths: [Path { delay: rng.between(4, 30) * 1s, lags: [lag], slower_falling }],
+    }
+
     settings = Settings { ..usual, step: spread_between(edit rng, 5.0, 50.0), time_limit: 10h }
-    _ = plant.tune(settings).tuning() catch :timed_out(obstacle) {
+    _ = model.tune(settings).tuning() catch :timed_out(obstacle) {
       if obstacle == :no_crossing { stalled += 1 }
       continue
     }
@@ -96,10 +99,13 @@ test "whatever the corrections, a swing carries on if any earlier outputs would 
   (start, middles) = mislead(edit tuner, cycles)
   holding = middles[Int(choice) % middles.size]
 
-  var run = Run.new(Plant { paths: [Path { gain: 0.4 * effect.sign, delay: 5s, lags: [20.0] }] })
+  var simulator = MultipathSimulator.new(Multipath {
+    paths: [Path { gain: 0.4 * effect.sign, delay: 5s, lags: [20.0] }],
+  })
+
   while tuner.is_running() {
-    reading = run.reading()
-    run.apply(50.0 + tuner.update(start + run.now, reading) - holding)
+    reading = simulator.reading()
+    simulator.apply(50.0 + tuner.update(start + simulator.now, reading) - holding)
   }
 
   _ = tuner.tuning() catch reason {

@@ -1,12 +1,12 @@
 // Tunes simulated processes, and then tries the gains straight away.
 import autotune { Gains, Range, Settings, Trial, TrialFailure, Tuner, Tuning }
 import ./margins { peak_sensitivity }
-import ./oven { Oven, oven_settings }
-import ./process { Model, Process, at_rest, tick }
+import ./simulators/chain { Chain, ChainSimulator, at_rest, tick }
+import ./simulators/oven { OvenSimulator, oven_settings }
 
 // Returns the trial once it has ended, and how long it took.
 fn try_on_oven(seed: Int, choose: fn(Tuning) -> Gains) -> (Trial, Duration) {
-  var oven = Oven.new(50.0, seed)
+  var oven = OvenSimulator.new(50.0, seed)
   tuning = oven.tune()
   var trial = Trial.new(oven_settings, tuning, choose(tuning), move: 5.0, band: 0.5)
   start = oven.now
@@ -38,9 +38,11 @@ test "gains that are fifty times too strong fail as ringing within ten minutes" 
 }
 
 test "a lightly damped spring gets unstable gains, and neither choice passes" {
-  model = Model { delay: 4.0, damping: 0.05, noise: 0.01 }
+  model = Chain { delay: 4.0, damping: 0.05, noise: 0.01 }
   settings = Settings { ..at_rest, safe_readings: Range { low: -500.0, high: 500.0 } }
-  var spring = Process.new(model, 50.0, u16(each(1..=10))), tuner = Tuner.new(settings), now = 0s
+  var spring = ChainSimulator.new(model, 50.0, u16(each(1..=10)))
+  var tuner = Tuner.new(settings)
+  var now = 0s
   while tuner.is_running() {
     spring.apply(tuner.update(now, spring.reading()))
     now += tick

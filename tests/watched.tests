@@ -1,7 +1,7 @@
 // Gives a trial drawn readings, and checks all that it says against a controller that's run beside
 // it. The answers are worked out plainly from the whole of each leg, with none of the trial's code.
 import autotune {
-  Controller, Effect, Gains, Leg, SettledLeg, Settings, Trial, TrialFailure, TrialReason, Tuning,
+  Controller, Effect, Gains, Leg, Settings, SettledLeg, Trial, TrialFailure, TrialReason, Tuning,
 }
 import random
 import /core/samples { heater, plain_tuning }

@@ -1,6 +1,8 @@
-// Simulated processes, which share no code with the package.
+// A process that's one chain of lags, with any kind of sensor. A `Chain` describes one, and a
+// `ChainSimulator` runs it.
 import autotune { Range, Settings, Tuner }
 import random
+import ./draws { spread_between }
 
 // How the sensor is read. The numbers are the ticks from one measurement to the next.
 pub type Sampling =
@@ -15,7 +17,7 @@ pub data Load { amount: F64, start: Duration, length: Duration }
 
 // A dead time and then a chain of lags, all in seconds. It rests with an output of `rest_output`
 // and a reading of 0.
-pub data Model {
+pub data Chain {
   delay: F64 = 0.0,
   lags: List<F64> = [],
   gain: F64 = 1.0,
@@ -41,24 +43,20 @@ pub data Model {
   damping: F64? = none,
 }
 
-pub fn Model.delay_ticks(self) -> Int {
+pub fn Chain.delay_ticks(self) -> Int {
   var ticks = 0
   while F64(ticks) * tick_seconds < @delay { ticks += 1 }
   ticks
 }
 
-fn Model.load_at(self, time: Duration) -> F64 {
+fn Chain.load_at(self, time: Duration) -> F64 {
   load = @load else return 0.0
   if load.start <= time < load.start + load.length { load.amount } else { 0.0 }
 }
 
-pub fn spread_between(edit rng: random.Rng, low: F64, high: F64) -> F64 {
-  low * (high / low).pow(rng.float())
-}
-
 // An ordinary process with a perfect sensor.
-pub fn draw_model(edit rng: random.Rng) -> Model {
-  Model {
+pub fn draw_chain(edit rng: random.Rng) -> Chain {
+  Chain {
     delay: spread_between(edit rng, 0.05, 3.0),
     lags: [spread_between(edit rng, 0.1, 20.0), spread_between(edit rng, 0.02, 8.0)],
     integrates: rng.chance(0.25),
@@ -77,8 +75,8 @@ pub const at_rest = Settings {
   time_limit: 20m,
 }
 
-pub type Process {
-  model: Model,
+pub type ChainSimulator {
+  model: Chain,
   in_transit: Deque<F64>,
   stages: List<F64>,
   last_lagged: F64,
@@ -93,12 +91,12 @@ pub type Process {
 }
 
 // Starts as if `output` had been applied for a long time. One that integrates starts at 0.
-pub fn Process.new(model: Model, output: F64, seed: u16 = 1) -> Process {
+pub fn ChainSimulator.new(model: Chain, output: F64, seed: u16 = 1) -> ChainSimulator {
   drive = model.gain * (output - model.rest_output)
   var in_transit = Deque<F64>()
   for _ in 0..model.delay_ticks() { in_transit.push_back(drive) }
   value = if model.integrates { 0.0 } else { drive }
-  Process {
+  ChainSimulator {
     model,
     in_transit,
     stages: model.lags.map(_ => drive),
@@ -109,7 +107,7 @@ pub fn Process.new(model: Model, output: F64, seed: u16 = 1) -> Process {
   }
 }
 
-pub fn Process.reading(edit self) -> F64 {
+pub fn ChainSimulator.reading(edit self) -> F64 {
   kept = @model.smoothing / (@model.smoothing + tick_seconds)
   fresh = @rng.normal()
   wander = @wander.map(last => kept * last + (1.0 - kept * kept).sqrt() * fresh) else fresh
@@ -123,7 +121,7 @@ pub fn Process.reading(edit self) -> F64 {
 }
 
 // Runs for one tick.
-pub fn Process.apply(edit self, output: F64) {
+pub fn ChainSimulator.apply(edit self, output: F64) {
   @in_transit.push_back(@model.gain * (output - @model.rest_output))
   var signal = @in_transit.pop_front() else panic("one was just pushed")
   for index, lag in @model.lags {
@@ -144,23 +142,24 @@ pub fn Process.apply(edit self, output: F64) {
 }
 
 // Runs an experiment to its end, and checks every output on the way.
-pub fn experiment(model: Model, settings: Settings = at_rest, seed: u16 = 1) -> Tuner {
-  var process = Process.new(model, model.earlier_output else settings.original_output, seed)
+pub fn experiment(model: Chain, settings: Settings = at_rest, seed: u16 = 1) -> Tuner {
+  var simulator =
+    ChainSimulator.new(model, model.earlier_output else settings.original_output, seed)
   var tuner = Tuner.new(settings), ticks = 0, measured = 0.0
   while tuner.is_running() {
     now = ticks * tick
     match model.sampling {
-      :every_tick => feed(edit tuner, now, process.reading())
+      :every_tick => feed(edit tuner, now, simulator.reading())
       :held(interval) => {
-        if ticks % interval == 0 { measured = process.reading() }
+        if ticks % interval == 0 { measured = simulator.reading() }
         feed(edit tuner, now, measured)
       }
       :bursts(interval) => if ticks % interval == 0 {
-        for index in 0..5 { feed(edit tuner, now + index * 100us, process.reading()) }
+        for index in 0..5 { feed(edit tuner, now + index * 100us, simulator.reading()) }
       }
     }
 
-    process.apply(tuner.output() + model.load_at(now))
+    simulator.apply(tuner.output() + model.load_at(now))
     ticks += 1
   }
 

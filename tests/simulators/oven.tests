@@ -1,4 +1,4 @@
-// A simulated oven, which shares no code with the package.
+// One particular oven, in degrees Celsius, which is read once a second.
 import autotune { Range, Settings, Tuner, Tuning }
 import random
 
@@ -11,7 +11,7 @@ pub const oven_settings = Settings {
   time_limit: 2h,
 }
 
-pub type Oven {
+pub type OvenSimulator {
   element: F64,
   air: F64,
   // What a perfect sensor would read.
@@ -21,22 +21,22 @@ pub type Oven {
 }
 
 // Starts as if `output` had been applied for a long time.
-pub fn Oven.new(output: F64, seed: Int) -> Oven {
+pub fn OvenSimulator.new(output: F64, seed: Int) -> OvenSimulator {
   settled = 20.0 + 3.0 * output
-  Oven { element: settled, air: settled, temperature: settled, rng: random.new(u16(seed)) }
+  OvenSimulator { element: settled, air: settled, temperature: settled, rng: random.new(u16(seed)) }
 }
 
-pub fn Oven.reading(edit self) -> F64 { @temperature + 0.05 * @rng.normal() }
+pub fn OvenSimulator.reading(edit self) -> F64 { @temperature + 0.05 * @rng.normal() }
 
 // Runs for one second.
-pub fn Oven.apply(edit self, output: F64) {
+pub fn OvenSimulator.apply(edit self, output: F64) {
   @element += (20.0 + 3.0 * output - @element) / 40.0
   @air += (@element - @air) / 300.0
   @temperature += (@air - @temperature) / 15.0
   @now += 1s
 }
 
-pub fn Oven.tune(edit self) -> Tuning {
+pub fn OvenSimulator.tune(edit self) -> Tuning {
   var tuner = Tuner.new(oven_settings)
   while tuner.is_running() {
     reading = @reading()

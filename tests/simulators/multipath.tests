@@ -1,5 +1,5 @@
-// Simulated processes whose responses along several paths add up. They share no code with the
-// package.
+// A process whose responses along one or more paths add up. A `Multipath` describes one, and a
+// `MultipathSimulator` runs it.
 import autotune { Controller, Gains, Range, Settings, Tuner, Tuning }
 import random
 
@@ -16,7 +16,7 @@ pub data Path {
 pub fn lag_closing(share: F64) -> F64 { -1.0 / (1.0 - share).ln() }
 
 // It starts at rest, and its reading is 50 plus its response to `output - 50`.
-pub data Plant {
+pub data Multipath {
   paths: List<Path>,
   tick: Duration = 1s,
   noise: F64 = 0.0,
@@ -27,7 +27,7 @@ pub data Plant {
   ph_knee: F64? = none,
 }
 
-pub const ordinary = Plant { paths: [Path { delay: 4s, lags: [130.0, 20.0] }] }
+pub const ordinary = Multipath { paths: [Path { delay: 4s, lags: [130.0, 20.0] }] }
 
 pub const usual = Settings {
   target: 50.0,
@@ -68,40 +68,40 @@ fn Flow.apply(edit self, drive: F64) -> F64 {
   signal
 }
 
-pub type Run {
-  plant: Plant,
+pub type MultipathSimulator {
+  model: Multipath,
   flows: List<Flow>,
   rng: random.Rng,
   response: F64 = 0.0,
   pub readonly now: Duration = 0s,
 }
 
-pub fn Run.new(plant: Plant, seed: Int = 1) -> Run {
-  flows = plant.paths.map(path => Flow.new(path, plant.tick))
-  Run { plant, flows, rng: random.new(u16(seed)) }
+pub fn MultipathSimulator.new(model: Multipath, seed: Int = 1) -> MultipathSimulator {
+  flows = model.paths.map(path => Flow.new(path, model.tick))
+  MultipathSimulator { model, flows, rng: random.new(u16(seed)) }
 }
 
 // What a perfect sensor would read.
-fn Run.value(self) -> F64 {
-  knee = @plant.ph_knee else return 50.0 + @response
+fn MultipathSimulator.value(self) -> F64 {
+  knee = @model.ph_knee else return 50.0 + @response
   7.0 + (@response / knee).asinh() / 10.0.ln()
 }
 
-pub fn Run.reading(edit self) -> F64 {
-  is_glitch = @plant.glitches.has(@now) or @rng.chance(@plant.glitch_chance)
-  @value() + @plant.noise * @rng.normal() + if is_glitch { 2.0 } else { 0.0 }
+pub fn MultipathSimulator.reading(edit self) -> F64 {
+  is_glitch = @model.glitches.has(@now) or @rng.chance(@model.glitch_chance)
+  @value() + @model.noise * @rng.normal() + if is_glitch { 2.0 } else { 0.0 }
 }
 
 // Runs for one tick.
-pub fn Run.apply(edit self, output: F64) {
+pub fn MultipathSimulator.apply(edit self, output: F64) {
   var response = 0.0
   for edit flow in @flows { response += flow.apply(output - 50.0) }
   @response = response
-  @now += @plant.tick
+  @now += @model.tick
 }
 
 // Runs an experiment to its end, and checks every output on the way.
-pub fn Run.tune(edit self, settings: Settings) -> Tuner {
+pub fn MultipathSimulator.tune(edit self, settings: Settings) -> Tuner {
   var tuner = Tuner.new(settings)
   while tuner.is_running() {
     reading = @reading()
@@ -113,29 +113,33 @@ pub fn Run.tune(edit self, settings: Settings) -> Tuner {
   tuner
 }
 
-pub fn Plant.tune(self, settings: Settings = usual, seed: Int = 1) -> Tuner {
-  var run = Run.new(self, seed)
-  run.tune(settings)
+pub fn Multipath.tune(self, settings: Settings = usual, seed: Int = 1) -> Tuner {
+  var simulator = MultipathSimulator.new(self, seed)
+  simulator.tune(settings)
 }
 
 // Whether a controller that starts from rest keeps a perfect sensor within 0.1 of 52, from the
 // tuning's 150th period to its 200th.
-fn Plant.is_held_by(self, tuning: Tuning, gains: Gains) -> Bool {
-  var run = Run.new(self), controller = Controller.new(usual, gains, tuning.holding_output)
+fn Multipath.is_held_by(self, tuning: Tuning, gains: Gains) -> Bool {
+  var simulator = MultipathSimulator.new(self)
+  var controller = Controller.new(usual, gains, tuning.holding_output)
   controller.set_target(52.0)
-  while run.now <= tuning.period * 200 {
-    if run.now >= tuning.period * 150 and not run.value().is_near(52.0, 0.1) { return false }
-    run.apply(controller.update(run.now, run.value()))
+  while simulator.now <= tuning.period * 200 {
+    if simulator.now >= tuning.period * 150 and not simulator.value().is_near(52.0, 0.1) {
+      return false
+    }
+
+    simulator.apply(controller.update(simulator.now, simulator.value()))
   }
 
   true
 }
 
-pub fn Plant.is_held_by_both(self, tuning: Tuning) -> Bool {
+pub fn Multipath.is_held_by_both(self, tuning: Tuning) -> Bool {
   @is_held_by(tuning, tuning.cautious) and @is_held_by(tuning, tuning.brisk)
 }
 
-test "an ordinary plant gets gains at 279 seconds, and they hold it" {
+test "an ordinary process gets gains at 279 seconds, and they hold it" {
   tuning = ordinary.tune().tuning()
   expect tuning.cycles.map(cycle => cycle.period) == [56s, 56s, 56s]
   expect tuning.cycles[2].start + 56s == 279s
