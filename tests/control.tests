@@ -3,10 +3,9 @@ import autotune { Gains, Settings, Tuning }
 import random
 import /core/gains as recipes
 import ./margins { peak_sensitivity, worst_peak }
-import ./simulators/chain {
-  Chain, ChainSimulator, at_rest, draw_chain, experiment, tick, tick_seconds,
-}
+import ./simulators/chain { Chain, ChainSimulator, at_rest, draw_chain, tick, tick_seconds }
 import ./simulators/draws { spread_between }
+import ./simulators/simulator { Simulator }
 
 const models: List<Chain> = [
   Chain { delay: 2.0, noise: 0.001 },
@@ -50,7 +49,7 @@ fn settles(errors: [F64]) -> Bool {
 
 test "both choices hold the target, and the brisk one strays less" {
   model = each(models)
-  tuning = experiment(model).tuning()
+  tuning = model.tune().tuning()
   cautious = errors_after_load(model, tuning, tuning.cautious)
   brisk = errors_after_load(model, tuning, tuning.brisk)
   expect settles(cautious) and settles(brisk)
@@ -59,7 +58,7 @@ test "both choices hold the target, and the brisk one strays less" {
 
 test "the peak sensitivity is under 1.5 when cautious and 2 when brisk, but not timidly so" {
   model = each(models)
-  tuning = experiment(model).tuning()
+  tuning = model.tune().tuning()
   expect 1.25 < peak_sensitivity(model, tuning.cautious) < 1.5
   expect 1.35 < peak_sensitivity(model, tuning.brisk) < 2.0
 }
@@ -67,7 +66,7 @@ test "the peak sensitivity is under 1.5 when cautious and 2 when brisk, but not 
 // These have a square, a triangular and a sine-shaped swing.
 test "the hardest processes use up most of those limits" {
   model = each(models[0], models[9], models[8])
-  tuning = experiment(model).tuning()
+  tuning = model.tune().tuning()
   expect peak_sensitivity(model, tuning.cautious) > 1.39
   expect peak_sensitivity(model, tuning.brisk) > 1.75
 }
@@ -79,7 +78,7 @@ test "those limits hold for nearly all of a grid of 96 processes, and the rest c
       for lags in [[lag, 0.0, 0.0], [lag, lag / 4.0, 0.0], [lag, lag, 0.0], [lag, lag, lag]] {
         for integrates in [false, true] {
           model = Chain { delay, lags, integrates }
-          tuning = experiment(model).tuning()
+          tuning = model.tune().tuning()
           cautious.push(peak_sensitivity(model, tuning.cautious))
           brisk.push(peak_sensitivity(model, tuning.brisk))
         }
@@ -96,7 +95,7 @@ fn stronger(model: Chain, factor: F64) -> Chain { Chain { ..model, gain: model.g
 // This checks margins.tests, and not the package.
 test "a simulated loop goes unstable just where its peak sensitivity says" {
   model = each(models[3], models[7], models[10], Chain { delay: 0.2, damping: 0.5 })
-  tuning = experiment(model).tuning()
+  tuning = model.tune().tuning()
   var factor = 1.0
   while peak_sensitivity(stronger(model, factor), tuning.brisk).is_finite() { factor *= 1.05 }
 
@@ -116,7 +115,7 @@ test "the peak sensitivity of the simplest loop is what the theory says" {
 
 test "cautious gains survive a process that's become half or twice as strong" {
   model = each(models)
-  tuning = experiment(model).tuning()
+  tuning = model.tune().tuning()
   expect settles(
     errors_after_load(Chain { ..model, gain: each(0.5, 2.0) }, tuning, tuning.cautious)
   )
@@ -124,28 +123,28 @@ test "cautious gains survive a process that's become half or twice as strong" {
 
 test "brisk gains survive a process that's become half as strong again" {
   model = each(models)
-  tuning = experiment(model).tuning()
+  tuning = model.tune().tuning()
   expect settles(errors_after_load(Chain { ..model, gain: 1.5 }, tuning, tuning.brisk))
 }
 
 test "gains that were found through noise hold the target too" {
   model = each(models)
-  noise = experiment(model).tuning().height * each(0.01, 0.04)
-  tuning = experiment(Chain { ..model, noise }).tuning()
+  noise = model.tune().tuning().height * each(0.01, 0.04)
+  tuning = Chain { ..model, noise }.tune().tuning()
   expect settles(errors_after_load(model, tuning, tuning.cautious))
   expect settles(errors_after_load(model, tuning, tuning.brisk))
 }
 
 test "both choices hold a process that overshoots by itself" {
   model = Chain { delay: each(0.2, 2.0), damping: 0.5, integrates: each(false, true) }
-  tuning = experiment(model).tuning()
+  tuning = model.tune().tuning()
   expect settles(errors_after_load(model, tuning, each(tuning.cautious, tuning.brisk)))
 }
 
 const boiler = Chain { delay: 2.0, lags: [0.2], lead: -3.5, integrates: true }
 
 test "both choices hold a process that first moves the wrong way" {
-  tuning = experiment(boiler).tuning()
+  tuning = boiler.tune().tuning()
   expect settles(errors_after_load(boiler, tuning, each(tuning.cautious, tuning.brisk)))
 }
 
@@ -156,7 +155,7 @@ test "whichever way a process first jumps, it gets gains that hold it" {
   for _ in 0..200 {
     lead = direction * spread_between(edit rng, 0.05, 10.0)
     model = Chain { ..draw_chain(edit rng), lead }
-    if worst_peak(model, experiment(model)) is some(peak) { peaks.push(peak) }
+    if worst_peak(model, model.tune()) is some(peak) { peaks.push(peak) }
   }
 
   expect peaks.count(peak => peak >= 3.0) <= ringing and peaks.all(peak => peak < 5.0)
@@ -186,7 +185,7 @@ test "whatever the process, any gains that are offered hold the target" (
     smoothing: smoothing.map(scale => seconds(scale) / 10.0) else 0.0,
   }
 
-  tuning = experiment(model, at_rest, seed).tuning() catch _ { return }
+  tuning = model.tune(at_rest, seed).tuning() catch _ { return }
 
   // Noise is a matter of chance, and now and then it takes a peak past 3.
   expect peak_sensitivity(model, tuning.cautious) < if noise is none { 2.0 } else { 5.0 }
@@ -214,7 +213,7 @@ test "noise can eat into the margins, but the gains still hold the target" {
     ),
   )
 
-  tuning = experiment(model, at_rest, u16(seed)).tuning()
+  tuning = model.tune(at_rest, seed).tuning()
   gains = each(tuning.cautious, tuning.brisk)
   expect peak_sensitivity(model, gains) < 3.0 and settles(errors_after_load(model, tuning, gains))
 }
@@ -229,7 +228,7 @@ test "a fast and noisy process is held, though its brisk gains ring" {
     noise: seconds(19) / 10.0,
   }
 
-  tuning = experiment(model, at_rest, 40).tuning()
+  tuning = model.tune(at_rest, 40).tuning()
   expect peak_sensitivity(model, tuning.cautious) < 2.0
   expect peak_sensitivity(model, tuning.brisk) < 3.1
   expect settles(errors_after_load(model, tuning, each(tuning.cautious, tuning.brisk)))
@@ -244,7 +243,7 @@ test "a noisy dead time isn't given a jagged swing's slow gains" {
     smoothing: seconds(13) / 10.0,
   }
 
-  tuning = experiment(model, at_rest, 0).tuning()
+  tuning = model.tune(at_rest, 0).tuning()
   expect settles(errors_after_load(model, tuning, tuning.cautious))
 }
 
@@ -256,13 +255,13 @@ test "nor is a fast process left far from its target if noise makes it look jagg
     noise: seconds(21) / 10.0,
   }
 
-  tuning = experiment(model, at_rest, 0).tuning()
+  tuning = model.tune(at_rest, 0).tuning()
   expect settles(errors_after_load(model, tuning, tuning.cautious))
 }
 
 test "a dead time settles whether or not it's taken to be jagged" {
   model = models[0]
-  tuning = experiment(model).tuning()
+  tuning = model.tune().tuning()
   response = recipes.Response {
     period: tuning.period,
     gain: model.gain,
@@ -283,7 +282,7 @@ test "however noisy a dead time is, its gains settle it promptly" {
       smoothing: spread_between(edit rng, 0.02, 1.0),
     }
 
-    tuning = experiment(model, at_rest, u16(seed)).tuning()
+    tuning = model.tune(at_rest, seed).tuning()
     if not settles(errors_after_load(model, tuning, tuning.cautious)) { slow += 1 }
   }
 
@@ -292,28 +291,28 @@ test "however noisy a dead time is, its gains settle it promptly" {
 
 test "a cooler's gains are a heater's, negated" {
   model = Chain { delay: 1.0, lags: [5.0] }
-  heater = experiment(model).tuning().brisk
-  cooler = experiment(Chain { ..model, gain: -1.0 }, Settings { ..at_rest, effect: :lowers })
+  heater = model.tune().tuning().brisk
+  cooler = Chain { ..model, gain: -1.0 }.tune(Settings { ..at_rest, effect: :lowers })
   expect cooler.tuning().brisk == Gains { ..heater, kp: -heater.kp, ki: -heater.ki, kd: -heater.kd }
 }
 
 test "gains follow the reading's units, until they can't be represented" {
   model = Chain { delay: 1.0, lags: [5.0] }
-  kp = experiment(model).tuning().brisk.kp
-  expect (experiment(Chain { ..model, gain: 1e-100 }).tuning().brisk.kp / 1e100).is_near(kp, 1e-9)
-  expect experiment(Chain { ..model, gain: 1e-310 }).tuning() fails :out_of_scale
+  kp = model.tune().tuning().brisk.kp
+  expect (Chain { ..model, gain: 1e-100 }.tune().tuning().brisk.kp / 1e100).is_near(kp, 1e-9)
+  expect Chain { ..model, gain: 1e-310 }.tune().tuning() fails :out_of_scale
 }
 
 test "a coarse sensor gets advice and not false gains, and the advice works" {
   model = Chain { delay: 0.04, lags: [0.4, 12.0], sensor_step: 0.44, noise: 0.012 }
-  expect experiment(model).tuning() fails :timed_out(:too_coarse)
+  expect model.tune().tuning() fails :timed_out(:too_coarse)
 
-  tuning = experiment(model, Settings { ..at_rest, min_hysteresis: 0.88 }).tuning()
+  tuning = model.tune(Settings { ..at_rest, min_hysteresis: 0.88 }).tuning()
   expect settles(errors_after_load(model, tuning, each(tuning.cautious, tuning.brisk)))
 }
 
 test "a flawless square wave is refused, since a sensor with two values gives the same readings" {
-  expect experiment(Chain { delay: 2.0 }).tuning() fails :timed_out(:too_coarse)
+  expect Chain { delay: 2.0 }.tune().tuning() fails :timed_out(:too_coarse)
 }
 
 // Counted in readings, its lags are 250, 105 and 4, its dead time is 2, and its noise is smoothed
@@ -330,7 +329,7 @@ const lenient = Settings { ..at_rest, noise_time: 10 * tick, tolerance: 0.2, tim
 
 // Whether there were gains. If there were, they have to be sound.
 fn is_tuned_soundly(model: Chain, settings: Settings, seed: Int) -> Bool {
-  tuning = experiment(model, settings, u16(seed)).tuning() catch :timed_out(_) { return false }
+  tuning = model.tune(settings, seed).tuning() catch :timed_out(_) { return false }
   expect peak_sensitivity(model, tuning.cautious) < 2.0
   expect peak_sensitivity(model, tuning.brisk) < 3.0
   true
@@ -355,7 +354,7 @@ test "through noise that wanders, many experiments still get gains, and all of t
 test "a swing that's bent by wandering noise is explained, and the advice works" {
   // With more time, a wider hysteresis would tune it.
   hurried = Settings { ..lenient, time_limit: 30s }
-  expect experiment(smoothed, hurried, 659).tuning() fails :timed_out(:shape_unsettled)
+  expect smoothed.tune(hurried, 659).tuning() fails :timed_out(:shape_unsettled)
   expect is_tuned_soundly(smoothed, lenient, 659)
 
   settings = each(
@@ -377,7 +376,7 @@ test "gains are sound on hundreds of other processes whose noise wanders" {
       integrates: rng.chance(0.25),
     }
 
-    height = experiment(quiet, lenient).tuning().height catch _ { continue }
+    height = quiet.tune(lenient).tuning().height catch _ { continue }
     noise = height * spread_between(edit rng, 0.02, 2.0)
     model = Chain { ..quiet, noise, smoothing: spread_between(edit rng, 0.02, 1.0) }
     if is_tuned_soundly(model, lenient, seed) { tuned += 1 }

@@ -3,6 +3,7 @@ import autotune { Range, Settings, Trial, TrialFailure }
 import random
 import ./simulators/draws { spread_between }
 import ./simulators/multipath { Multipath, MultipathSimulator, Path, usual }
+import ./simulators/simulator { run_experiment, run_trial }
 
 const acid = Multipath {
   paths: [Path { delay: 10s, lags: [100.0, 5.0] }],
@@ -16,14 +17,8 @@ const neutral = Settings { ..usual, target: 7.0, safe_readings: Range { low: 0.0
 fn tried(model: Multipath, step: F64, seed: Int) -> Trial {
   settings = Settings { ..neutral, step }
   var simulator = MultipathSimulator.new(model, seed)
-  tuning = simulator.tune(settings).tuning()
-  var trial = Trial.new(settings, tuning, tuning.cautious, move: 0.5, band: 0.1)
-  while trial.is_running() {
-    reading = simulator.reading()
-    simulator.apply(trial.update(simulator.now, reading))
-  }
-
-  trial
+  tuning = run_experiment(edit simulator, settings).tuning()
+  run_trial(edit simulator, settings, tuning, tuning.cautious, move: 0.5, band: 0.1)
 }
 
 test "a pH loop whose gains ring is told to use a smaller step, and that works" {

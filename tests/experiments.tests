@@ -2,14 +2,14 @@
 import autotune { Effect, Gains, Range, Settings, Tuner }
 import math { pi }
 import random
-import ./simulators/chain { Chain, Load, at_rest, draw_chain, experiment }
+import ./simulators/chain { Chain, Load, at_rest, draw_chain }
 
 const heater = Chain { delay: 1.0, lags: [5.0] }
 const tank = Chain { delay: 1.0, integrates: true }
 
 // Its swing is a triangle, which lasts four dead times and reaches one step to each side.
 test "a tank swings as the theory says" {
-  tuning = experiment(tank).tuning()
+  tuning = tank.tune().tuning()
   expect tuning.cycles.map(cycle => cycle.number) == [2, 3, 4]
   expect tuning.period.float_seconds().is_near(4.0, 0.1)
   expect tuning.height.is_near(20.0 * 8.0 / (pi * pi), 0.4)
@@ -18,12 +18,12 @@ test "a tank swings as the theory says" {
 
 test "a heater's period is what the theory says, and so is a cooler's" {
   (gain, effect) = each((1.0, Effect.raises), (-1.0, Effect.lowers))
-  tuning = experiment(Chain { ..heater, gain }, Settings { ..at_rest, effect }).tuning()
+  tuning = Chain { ..heater, gain }.tune(Settings { ..at_rest, effect }).tuning()
   expect tuning.period.float_seconds().is_near(10.0 * (2.0 * 0.2.exp() - 1.0).ln(), 0.1)
 }
 
 test "the supporting cycles follow each other with no gap" {
-  cycles = experiment(heater, Settings { ..at_rest, required_cycles: 8 }).tuning().cycles
+  cycles = heater.tune(Settings { ..at_rest, required_cycles: 8 }).tuning().cycles
   expect cycles.size == 8
   for i in 1..8 {
     expect cycles[i].start == cycles[i - 1].start + cycles[i - 1].period
@@ -31,11 +31,11 @@ test "the supporting cycles follow each other with no gap" {
 }
 
 test "a swing that builds up slowly is waited for" {
-  expect experiment(Chain { delay: 0.5, lags: [30.0, 30.0] }).tuning().cycles[0].number > 4
+  expect Chain { delay: 0.5, lags: [30.0, 30.0] }.tune().tuning().cycles[0].number > 4
 }
 
 test "a noisy process is measured too" {
-  tuning = experiment(Chain { ..heater, noise: 0.1 }, seed: u16(each(0..20))).tuning()
+  tuning = Chain { ..heater, noise: 0.1 }.tune(seed: each(0..20)).tuning()
   expect tuning.noise.is_near(0.1, 0.015)
   expect tuning.period.float_seconds().is_near(4.3, 0.3)
 }
@@ -43,18 +43,18 @@ test "a noisy process is measured too" {
 test "a disconnected output never gets gains" {
   model = Chain { gain: 0.0, noise: each(0.0, 1.0) }
   settings = Settings { ..at_rest, noise_time: 0s, required_cycles: 2, tolerance: 0.9 }
-  expect experiment(model, settings, u16(each(0..10))).tuning() fails :timed_out(_)
+  expect model.tune(settings, each(0..10)).tuning() fails :timed_out(_)
 }
 
 test "a target that's out of reach is explained, and so is the wrong effect" {
   settings = each(Settings { ..at_rest, target: 11.0 }, Settings { ..at_rest, effect: :lowers })
-  expect experiment(heater, settings).tuning() fails :timed_out(:no_crossing)
+  expect heater.tune(settings).tuning() fails :timed_out(:no_crossing)
 }
 
 const narrow = Settings { ..at_rest, safe_readings: Range { low: -40.0, high: 10.0 } }
 
 test "a process that's still warming up isn't just told to filter its perfect sensor" {
-  tuner = experiment(Chain { delay: 1.0, lags: [2.0], earlier_output: 20.0 }, narrow)
+  tuner = Chain { delay: 1.0, lags: [2.0], earlier_output: 20.0 }.tune(narrow)
   expect tuner.tuning() fails reason and "{reason}".contains("let the process settle")
 }
 
@@ -63,11 +63,11 @@ test "whatever fails only because it was warming up gets advice that works" {
   for _ in 0..100 {
     settled = Chain { ..draw_chain(edit rng), integrates: false }
     warming = Chain { ..settled, earlier_output: 20.0 }
-    _ = experiment(warming, narrow).tuning() catch reason {
+    _ = warming.tune(narrow).tuning() catch reason {
       if "{reason}".contains("let the process settle") {
-        _ = experiment(settled, narrow).tuning()
+        _ = settled.tune(narrow).tuning()
       } else if "{reason}".contains("set min_hysteresis") {
-        _ = experiment(warming, Settings { ..narrow, min_hysteresis: 1e-6 }).tuning()
+        _ = warming.tune(Settings { ..narrow, min_hysteresis: 1e-6 }).tuning()
       } else {
         misled += 1
       }
@@ -79,17 +79,17 @@ test "whatever fails only because it was warming up gets advice that works" {
 
 test "a tank that can't be drained is stopped at its safety limit" {
   settings = Settings { ..at_rest, safe_readings: Range { low: -500.0, high: 500.0 } }
-  expect experiment(Chain { ..tank, rest_output: 35.0 }, settings).tuning() fails :unsafe_reading(_)
+  expect Chain { ..tank, rest_output: 35.0 }.tune(settings).tuning() fails :unsafe_reading(_)
 }
 
 test "a process that's faster than its sensor is explained, and the advice works" {
   model = Chain { lags: [1.0] }
-  expect experiment(model).tuning() fails :timed_out(:too_fast)
-  expect experiment(model, Settings { ..at_rest, min_hysteresis: 2.0 }).tuning().height > 3.0
+  expect model.tune().tuning() fails :timed_out(:too_fast)
+  expect model.tune(Settings { ..at_rest, min_hysteresis: 2.0 }).tuning().height > 3.0
 }
 
 test "too short an experiment is explained, and its cycles can still be seen" {
-  tuner = experiment(tank, Settings { ..at_rest, time_limit: 24s })
+  tuner = tank.tune(Settings { ..at_rest, time_limit: 24s })
   expect tuner.tuning() fails :timed_out(:too_few_cycles)
   expect tuner.latest_cycles().map(cycle => cycle.number) == [2, 3]
 }
@@ -97,7 +97,7 @@ test "too short an experiment is explained, and its cycles can still be seen" {
 test "a lopsided swing is corrected, whichever way it leans" {
   (gain, effect) = each((1.0, Effect.raises), (-1.0, Effect.lowers))
   model = Chain { ..each(heater, tank), gain, rest_output: each(41.0, 46.0, 58.0) }
-  tuning = experiment(model, Settings { ..at_rest, effect }).tuning()
+  tuning = model.tune(Settings { ..at_rest, effect }).tuning()
   expect tuning.holding_output.is_near(model.rest_output, 0.5)
   for cycle in tuning.cycles {
     expect cycle.outputs == tuning.cycles[0].outputs
@@ -108,13 +108,13 @@ test "a lopsided swing is corrected, whichever way it leans" {
 
 test "from a cold start at full power, the levels close in on what's needed" {
   model = Chain { delay: 0.5, lags: [10.0, 2.0], rest_output: each(3.0, 20.0, 80.0, 97.0) }
-  tuning = experiment(model, Settings { ..at_rest, original_output: 0.0, step: 100.0 }).tuning()
+  tuning = model.tune(Settings { ..at_rest, original_output: 0.0, step: 100.0 }).tuning()
   expect tuning.holding_output.is_near(model.rest_output, 0.5)
 }
 
 test "a brief disturbance doesn't stall a swing that's near the end of the permitted range" {
   model = Chain { ..heater, rest_output: 10.0, load: Load { amount: 8.0, start: 16s, length: 6s } }
-  tuning = experiment(model, Settings { ..at_rest, original_output: 10.0 }).tuning()
+  tuning = model.tune(Settings { ..at_rest, original_output: 10.0 }).tuning()
   expect tuning.holding_output.is_near(10.0, 0.5)
 }
 
@@ -125,14 +125,14 @@ test "wherever a swing is in the permitted range, it outlasts a brief disturbanc
   var rng = random.new(1), stalls = 0
   for _ in 0..100 {
     calm = Chain { ..draw_chain(edit rng), rest_output: holding }
-    cycle = experiment(calm, settings).tuning().cycles[0]
+    cycle = calm.tune(settings).tuning().cycles[0]
     load = Load {
       amount: step * if rng.chance(0.5) { 0.9 } else { -0.9 },
       start: cycle.start + cycle.period * rng.below(100) / 100,
       length: cycle.period,
     }
 
-    _ = experiment(Chain { ..calm, load }, settings).tuning() catch reason {
+    _ = Chain { ..calm, load }.tune(settings).tuning() catch reason {
       if reason is :timed_out(:no_crossing) | :unsafe_reading(_) { stalls += 1 }
     }
   }
@@ -144,14 +144,14 @@ test "a swing that only needs correcting keeps the hysteresis that it started wi
   var rng = random.new(1)
   for _ in 0..100 {
     model = Chain { ..draw_chain(edit rng), rest_output: 41.0 + 18.0 * rng.float() }
-    tuning = experiment(model).tuning() catch :timed_out(:height_unsettled) { continue }
+    tuning = model.tune().tuning() catch :timed_out(:height_unsettled) { continue }
     expect tuning.hysteresis == 4.0 * tuning.noise
   }
 }
 
 test "the first cycle isn't used for a correction" {
   settings = Settings { ..at_rest, required_cycles: 1000, time_limit: 2m }
-  tuner = experiment(Chain { ..tank, rest_output: 55.0 }, settings)
+  tuner = Chain { ..tank, rest_output: 55.0 }.tune(settings)
   [second, third, ..] = tuner.latest_cycles() else panic("too few cycles")
   expect second.number == 2 and second.outputs == Range { low: 40.0, high: 60.0 }
   expect third.outputs.low.is_near(45.0, 0.1) and third.outputs.high.is_near(65.0, 0.1)

@@ -2,7 +2,7 @@
 import autotune { Range, Settings }
 import random
 import ./margins { worst_peak }
-import ./simulators/chain { Chain, Sampling, at_rest, draw_chain, experiment, tick }
+import ./simulators/chain { Chain, Sampling, at_rest, draw_chain, tick }
 import ./simulators/draws { spread_between }
 
 // It measures only four times in each cycle, so its rounded swing looks square.
@@ -10,7 +10,7 @@ const slowly_measured = Chain { delay: 0.1, lags: [2.0, 8.0], noise: 0.001, samp
 
 test "a sensor that seldom measures is refused, however often it's read" {
   model = Chain { ..slowly_measured, sampling: each(Sampling.held(100), Sampling.bursts(100)) }
-  expect experiment(model).tuning() fails :timed_out(:too_coarse)
+  expect model.tune().tuning() fails :timed_out(:too_coarse)
 }
 
 test "however seldom a sensor measures, any gains that are offered are sound" {
@@ -18,7 +18,7 @@ test "however seldom a sensor measures, any gains that are offered are sound" {
   var rng = random.new(1), peaks = List<F64>()
   for seed in 0..200 {
     perfect = draw_chain(edit rng)
-    swing = experiment(perfect).tuning()
+    swing = perfect.tune().tuning()
     interval = 1 + swing.period / tick * rng.between(1, 50) / 100
     model = Chain {
       ..perfect,
@@ -26,7 +26,7 @@ test "however seldom a sensor measures, any gains that are offered are sound" {
       sampling: if is_held { :held(interval) } else { :bursts(interval) },
     }
 
-    if worst_peak(model, experiment(model, seed: u16(seed))) is some(peak) { peaks.push(peak) }
+    if worst_peak(model, model.tune(seed: seed)) is some(peak) { peaks.push(peak) }
   }
 
   expect peaks.count(peak => peak >= 3.0) == 0
@@ -41,21 +41,21 @@ const between_steps = Settings { ..at_rest, target: 1.0 }
 
 test "a filter or a jitter doesn't get a coarse sensor false gains" {
   model = each(Chain { ..coarse_tank, filter: 0.02 }, Chain { ..coarse_tank, jitter: 0.001 })
-  expect (worst_peak(model, experiment(model, between_steps)) else 0.0) < 3.0
+  expect (worst_peak(model, model.tune(between_steps)) else 0.0) < 3.0
 }
 
 test "a sensor that only says two values is explained, and the advice works" {
   model = Chain { ..coarse_tank, filter: 0.02 }
-  expect experiment(model, between_steps).tuning() fails :timed_out(:two_valued)
+  expect model.tune(between_steps).tuning() fails :timed_out(:two_valued)
 
   advised = Settings { ..between_steps, min_hysteresis: 8.0 }
-  expect worst_peak(model, experiment(model, advised)) is some(peak) and peak < 2.0
+  expect worst_peak(model, model.tune(advised)) is some(peak) and peak < 2.0
 }
 
 test "a true dead time needs that advice only if it started near the top or bottom of its swing" {
   conveyor = Chain { delay: 2.0, lags: [0.2], noise: 0.01 }
   side = each(-1.0, 1.0)
-  expect experiment(conveyor, Settings { ..at_rest, target: 7.0 * side }).tuning().period < 5s
+  expect conveyor.tune(Settings { ..at_rest, target: 7.0 * side }).tuning().period < 5s
 
   one_sided = Settings {
     ..at_rest,
@@ -64,9 +64,9 @@ test "a true dead time needs that advice only if it started near the top or bott
     permitted_outputs: Range { low: 40.0 + 10.0 * side, high: 60.0 + 10.0 * side },
   }
 
-  expect experiment(conveyor, one_sided).tuning() fails :timed_out(:two_valued)
+  expect conveyor.tune(one_sided).tuning() fails :timed_out(:two_valued)
   advised = Settings { ..one_sided, min_hysteresis: 1e-6 }
-  expect worst_peak(conveyor, experiment(conveyor, advised)) is some(peak) and peak < 2.0
+  expect worst_peak(conveyor, conveyor.tune(advised)) is some(peak) and peak < 2.0
 }
 
 test "however coarse a sensor is, and however its steps are hidden, any gains are stable" {
@@ -74,7 +74,7 @@ test "however coarse a sensor is, and however its steps are hidden, any gains ar
   var rng = random.new(1), peaks = List<F64>()
   for seed in 0..200 {
     perfect = draw_chain(edit rng)
-    step = min(experiment(perfect).tuning().height * spread_between(edit rng, 0.1, 10.0), 100.0)
+    step = min(perfect.tune().tuning().height * spread_between(edit rng, 0.1, 10.0), 100.0)
     model = Chain {
       ..perfect,
       sensor_step: step,
@@ -87,7 +87,7 @@ test "however coarse a sensor is, and however its steps are hidden, any gains ar
       target: if rng.chance(0.5) { step * rng.float() } else { 0.0 },
     }
 
-    if worst_peak(model, experiment(model, settings, u16(seed))) is some(peak) { peaks.push(peak) }
+    if worst_peak(model, model.tune(settings, seed)) is some(peak) { peaks.push(peak) }
   }
 
   expect peaks.count(peak => not peak.is_finite()) == 0

@@ -2,10 +2,9 @@
 import autotune { Range, Settings, Tuner }
 import random
 import ./margins { worst_peak }
-import ./simulators/chain {
-  Chain, ChainSimulator, at_rest, draw_chain, experiment, tick, tick_seconds,
-}
+import ./simulators/chain { Chain, ChainSimulator, at_rest, draw_chain, tick, tick_seconds }
 import ./simulators/draws { spread_between }
+import ./simulators/simulator { Simulator, checked_update }
 
 // A water bath that's read once a second. Here a tick stands for a second, and a reading of 0 for
 // 60 degrees.
@@ -33,7 +32,7 @@ test "a bath whose sensor smooths its readings gets sound gains with the default
   model = each(bath, Chain { ..bath, noise: 0.05, smoothing: 10.0 * tick_seconds })
   var tuned = 0
   for seed in 0..200 {
-    tuner = experiment(model, for_bath, u16(seed))
+    tuner = model.tune(for_bath, seed)
     tuning = tuner.tuning() catch :timed_out(_) { continue }
     expect 4.0 * tuning.noise <= tuning.hysteresis <= 5.0
     expect worst_peak(model, tuner) is some(peak) and peak < 2.0
@@ -58,7 +57,7 @@ test "whatever its sensor's smoothing, a slow process needs no guess at min_hyst
       smoothing: spread_between(edit rng, 3.0, 100.0) * tick_seconds,
     }
 
-    match worst_peak(model, experiment(model, settings, u16(seed))) {
+    match worst_peak(model, model.tune(settings, seed)) {
       some(peak) => expect peak < 3.0
       none => refused += 1
     }
@@ -74,7 +73,7 @@ test "the hysteresis stops a quarter of the way to the nearer safety limit" {
     each(low_floor, Settings { ..for_bath, safe_readings: Range { low: -50.0, high: 2.0 } })
   var tuned = 0
   for seed in 0..200 {
-    tuning = experiment(bath, settings, u16(seed)).tuning() catch :timed_out(_) { continue }
+    tuning = bath.tune(settings, seed).tuning() catch :timed_out(_) { continue }
     expect tuning.hysteresis <= 0.5 or tuning.hysteresis == 4.0 * tuning.noise
     tuned += 1
   }
@@ -90,37 +89,36 @@ test "a hysteresis that starts beyond that stays as it is" {
   }
 
   for seed in 0..200 {
-    var simulator = ChainSimulator.new(bath, 25.0, u16(seed)), tuner = Tuner.new(settings), now = 0s
+    var simulator = ChainSimulator.new(bath, 25.0, seed), tuner = Tuner.new(settings)
     while tuner.is_running() {
       before = tuner.output()
       reading = simulator.reading()
-      output = tuner.update(now, reading)
+      output = checked_update(edit tuner, simulator.now(), reading)
       if before != 25.0 {
         is_past = if before > 25.0 { reading > 1.5 } else { reading < -1.5 }
         expect (output != before) == is_past
       }
 
       simulator.apply(output)
-      now += tick
     }
 
     expect tuner.tuning().hysteresis == 1.5
   }
 }
 
-// `experiment` checks that it ends in time, with the original output.
+// `run_experiment` checks that it ends in time, with the original output.
 test "a dead heater gets no gains, however its sensor's noise wanders" {
   for seed in 0..200 {
-    expect experiment(Chain { ..bath, gain: 0.0 }, for_bath, u16(seed)).tuning() fails :timed_out(_)
+    expect Chain { ..bath, gain: 0.0 }.tune(for_bath, seed).tuning() fails :timed_out(_)
   }
 }
 
 test "the hysteresis that was found makes the next experiment quicker" {
   var first_time = 0s, next_time = 0s
   for seed in 0..20 {
-    first = experiment(bath, for_bath, u16(seed)).tuning()
+    first = bath.tune(for_bath, seed).tuning()
     settings = Settings { ..for_bath, min_hysteresis: first.hysteresis }
-    next = experiment(bath, settings, u16(seed + 20)).tuning()
+    next = bath.tune(settings, seed + 20).tuning()
     expect next.hysteresis >= first.hysteresis
     first_time += first.cycles[0].start
     next_time += next.cycles[0].start
@@ -134,7 +132,7 @@ test "a swing isn't left stalled by a hysteresis that its outputs can't reach" {
   conveyor = Chain { delay: 1.0, lags: [0.2], noise: 1.5, smoothing: 0.4 }
   settings = Settings { ..at_rest, min_hysteresis: 6.0, noise_time: 10 * tick, time_limit: 5m }
   for seed in 0..50 {
-    _ = experiment(conveyor, settings, u16(seed)).tuning() catch reason {
+    _ = conveyor.tune(settings, seed).tuning() catch reason {
       expect reason is :timed_out(obstacle) and obstacle != :no_crossing
     }
   }
@@ -143,7 +141,7 @@ test "a swing isn't left stalled by a hysteresis that its outputs can't reach" {
 test "a bath that has too little room to widen is told about min_hysteresis" {
   var refused = 0
   for seed in 0..200 {
-    _ = experiment(bath, low_floor, u16(seed)).tuning() catch reason {
+    _ = bath.tune(low_floor, seed).tuning() catch reason {
       if reason is :timed_out(:lopsided | :shape_unsettled) {
         expect "{reason}".contains("min_hysteresis")
         refused += 1
@@ -159,10 +157,10 @@ test "whatever runs out of time only because of noise is told how to get a large
   var rng = random.new(1), refused = 0, misled = 0
   for seed in 0..200 {
     quiet = draw_chain(edit rng)
-    height = experiment(quiet, settings).tuning().height catch _ { continue }
+    height = quiet.tune(settings).tuning().height catch _ { continue }
     noise = height * spread_between(edit rng, 0.1, 1.0)
     model = Chain { ..quiet, noise, smoothing: spread_between(edit rng, 0.05, 1.0) }
-    tuner = experiment(model, settings, u16(seed))
+    tuner = model.tune(settings, seed)
     _ = tuner.tuning() catch reason {
       if reason is :timed_out(obstacle) and obstacle != :too_few_cycles {
         refused += 1

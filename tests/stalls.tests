@@ -3,6 +3,7 @@ import autotune { Effect, Settings, Tuner }
 import random
 import ./simulators/draws { spread_between }
 import ./simulators/multipath { Multipath, MultipathSimulator, Path, ordinary, usual }
+import ./simulators/simulator { Simulator, checked_update }
 
 test "two glitches don't stop an ordinary swing" {
   model = Multipath { ..ordinary, glitches: [39s, 51s] }
@@ -104,8 +105,8 @@ test "whatever the corrections, a swing carries on if any earlier outputs would 
   })
 
   while tuner.is_running() {
-    reading = simulator.reading()
-    simulator.apply(50.0 + tuner.update(start + simulator.now, reading) - holding)
+    output = checked_update(edit tuner, start + simulator.now(), simulator.reading())
+    simulator.apply(50.0 + output - holding)
   }
 
   _ = tuner.tuning() catch reason {

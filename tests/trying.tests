@@ -1,17 +1,17 @@
 // Tunes simulated processes, and then tries the gains straight away.
-import autotune { Gains, Range, Settings, Trial, TrialFailure, Tuner, Tuning }
+import autotune { Gains, Range, Settings, Trial, TrialFailure, Tuning }
 import ./margins { peak_sensitivity }
-import ./simulators/chain { Chain, ChainSimulator, at_rest, tick }
+import ./simulators/chain { Chain, ChainSimulator, at_rest }
 import ./simulators/oven { OvenSimulator, oven_settings }
+import ./simulators/simulator { Simulator, run_experiment, run_trial }
 
 // Returns the trial once it has ended, and how long it took.
 fn try_on_oven(seed: Int, choose: fn(Tuning) -> Gains) -> (Trial, Duration) {
   var oven = OvenSimulator.new(50.0, seed)
-  tuning = oven.tune()
-  var trial = Trial.new(oven_settings, tuning, choose(tuning), move: 5.0, band: 0.5)
-  start = oven.now
-  while trial.is_running() { oven.apply(trial.update(oven.now, oven.reading())) }
-  (trial, oven.now - start)
+  tuning = run_experiment(edit oven, oven_settings).tuning()
+  start = oven.now()
+  trial = run_trial(edit oven, oven_settings, tuning, choose(tuning), move: 5.0, band: 0.5)
+  (trial, oven.now() - start)
 }
 
 test "both of an oven's choices pass within an hour, and the brisk one overshoots more" {
@@ -40,24 +40,12 @@ test "gains that are fifty times too strong fail as ringing within ten minutes" 
 test "a lightly damped spring gets unstable gains, and neither choice passes" {
   model = Chain { delay: 4.0, damping: 0.05, noise: 0.01 }
   settings = Settings { ..at_rest, safe_readings: Range { low: -500.0, high: 500.0 } }
-  var spring = ChainSimulator.new(model, 50.0, u16(each(1..=10)))
-  var tuner = Tuner.new(settings)
-  var now = 0s
-  while tuner.is_running() {
-    spring.apply(tuner.update(now, spring.reading()))
-    now += tick
-  }
-
-  tuning = tuner.tuning()
+  var spring = ChainSimulator.new(model, 50.0, seed: each(1..=10))
+  tuning = run_experiment(edit spring, settings).tuning()
   gains = each(tuning.cautious, tuning.brisk)
   expect not peak_sensitivity(model, gains).is_finite()
 
-  var trial = Trial.new(settings, tuning, gains, move: 5.0, band: 0.5)
-  while trial.is_running() {
-    spring.apply(trial.update(now, spring.reading()))
-    now += tick
-  }
-
+  trial = run_trial(edit spring, settings, tuning, gains, move: 5.0, band: 0.5)
   expect trial.verdict() fails TrialFailure { leg: :first, reason: :ringing }
   expect trial.output() == 50.0
 }

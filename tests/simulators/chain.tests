@@ -3,6 +3,7 @@
 import autotune { Range, Settings, Tuner }
 import random
 import ./draws { spread_between }
+import ./simulator { Simulator, run_experiment }
 
 // How the sensor is read. The numbers are the ticks from one measurement to the next.
 pub type Sampling =
@@ -86,12 +87,17 @@ pub type ChainSimulator {
   // The latest reading's noise, in standard deviations.
   wander: F64? = none,
   filtered: F64? = none,
+  // What a sensor that's `held` repeats.
+  measured: F64 = 0.0,
+  ticks: Int = 0,
+  // How many readings of the current burst have been taken.
+  burst_readings: Int = 0,
   // What a perfect sensor would read.
   pub readonly value: F64,
 }
 
 // Starts as if `output` had been applied for a long time. One that integrates starts at 0.
-pub fn ChainSimulator.new(model: Chain, output: F64, seed: u16 = 1) -> ChainSimulator {
+pub fn ChainSimulator.new(model: Chain, output: F64, seed: Int = 1) -> ChainSimulator {
   drive = model.gain * (output - model.rest_output)
   var in_transit = Deque<F64>()
   for _ in 0..model.delay_ticks() { in_transit.push_back(drive) }
@@ -107,7 +113,25 @@ pub fn ChainSimulator.new(model: Chain, output: F64, seed: u16 = 1) -> ChainSimu
   }
 }
 
-pub fn ChainSimulator.reading(edit self) -> F64 {
+pub ChainSimulator is Simulator {
+  fn now(self) -> Duration { @ticks * tick + @burst_readings * 100us }
+
+  fn reading(edit self) -> F64 {
+    is_repeat = @model.sampling is :held(interval) and @ticks % interval != 0
+    if not is_repeat { @measured = @measure() }
+    @measured
+  }
+
+  fn apply(edit self, output: F64) {
+    :bursts(interval) = @model.sampling else return @run_one_tick(output)
+    @burst_readings = (@burst_readings + 1) % 5
+    if @burst_readings == 0 {
+      for _ in 0..interval { @run_one_tick(output) }
+    }
+  }
+}
+
+fn ChainSimulator.measure(edit self) -> F64 {
   kept = @model.smoothing / (@model.smoothing + tick_seconds)
   fresh = @rng.normal()
   wander = @wander.map(last => kept * last + (1.0 - kept * kept).sqrt() * fresh) else fresh
@@ -120,9 +144,10 @@ pub fn ChainSimulator.reading(edit self) -> F64 {
   if @model.jitter > 0.0 { filtered + @model.jitter * @rng.normal() } else { filtered }
 }
 
-// Runs for one tick.
-pub fn ChainSimulator.apply(edit self, output: F64) {
-  @in_transit.push_back(@model.gain * (output - @model.rest_output))
+fn ChainSimulator.run_one_tick(edit self, output: F64) {
+  loaded = output + @model.load_at(@ticks * tick)
+  @ticks += 1
+  @in_transit.push_back(@model.gain * (loaded - @model.rest_output))
   var signal = @in_transit.pop_front() else panic("one was just pushed")
   for index, lag in @model.lags {
     @stages[index] += (signal - @stages[index]) * tick_seconds / (lag + tick_seconds)
@@ -141,39 +166,8 @@ pub fn ChainSimulator.apply(edit self, output: F64) {
   @value = if @model.integrates { @value + signal * tick_seconds } else { signal }
 }
 
-// Runs an experiment to its end, and checks every output on the way.
-pub fn experiment(model: Chain, settings: Settings = at_rest, seed: u16 = 1) -> Tuner {
-  var simulator =
-    ChainSimulator.new(model, model.earlier_output else settings.original_output, seed)
-  var tuner = Tuner.new(settings), ticks = 0, measured = 0.0
-  while tuner.is_running() {
-    now = ticks * tick
-    match model.sampling {
-      :every_tick => feed(edit tuner, now, simulator.reading())
-      :held(interval) => {
-        if ticks % interval == 0 { measured = simulator.reading() }
-        feed(edit tuner, now, measured)
-      }
-      :bursts(interval) => if ticks % interval == 0 {
-        for index in 0..5 { feed(edit tuner, now + index * 100us, simulator.reading()) }
-      }
-    }
-
-    simulator.apply(tuner.output() + model.load_at(now))
-    ticks += 1
-  }
-
-  tuner
-}
-
-fn feed(edit tuner: Tuner, now: Duration, reading: F64) {
-  output = tuner.update(now, reading)
-  settings = tuner.settings
-  expect output == tuner.output()
-  expect settings.permitted_outputs.low <= output <= settings.permitted_outputs.high
-  expect if tuner.is_running() {
-    now < settings.time_limit
-  } else {
-    output == settings.original_output
-  }
+// Runs an experiment on a new simulator.
+pub fn Chain.tune(self, settings: Settings = at_rest, seed: Int = 1) -> Tuner {
+  var simulator = ChainSimulator.new(self, @earlier_output else settings.original_output, seed)
+  run_experiment(edit simulator, settings)
 }

@@ -2,6 +2,7 @@
 // `MultipathSimulator` runs it.
 import autotune { Controller, Gains, Range, Settings, Tuner, Tuning }
 import random
+import ./simulator { Simulator, run_experiment }
 
 // A dead time, and then a chain of lags in seconds.
 pub data Path {
@@ -73,12 +74,12 @@ pub type MultipathSimulator {
   flows: List<Flow>,
   rng: random.Rng,
   response: F64 = 0.0,
-  pub readonly now: Duration = 0s,
+  time: Duration = 0s,
 }
 
 pub fn MultipathSimulator.new(model: Multipath, seed: Int = 1) -> MultipathSimulator {
   flows = model.paths.map(path => Flow.new(path, model.tick))
-  MultipathSimulator { model, flows, rng: random.new(u16(seed)) }
+  MultipathSimulator { model, flows, rng: random.new(seed) }
 }
 
 // What a perfect sensor would read.
@@ -87,35 +88,26 @@ fn MultipathSimulator.value(self) -> F64 {
   7.0 + (@response / knee).asinh() / 10.0.ln()
 }
 
-pub fn MultipathSimulator.reading(edit self) -> F64 {
-  is_glitch = @model.glitches.has(@now) or @rng.chance(@model.glitch_chance)
-  @value() + @model.noise * @rng.normal() + if is_glitch { 2.0 } else { 0.0 }
-}
+pub MultipathSimulator is Simulator {
+  fn now(self) -> Duration { @time }
 
-// Runs for one tick.
-pub fn MultipathSimulator.apply(edit self, output: F64) {
-  var response = 0.0
-  for edit flow in @flows { response += flow.apply(output - 50.0) }
-  @response = response
-  @now += @model.tick
-}
-
-// Runs an experiment to its end, and checks every output on the way.
-pub fn MultipathSimulator.tune(edit self, settings: Settings) -> Tuner {
-  var tuner = Tuner.new(settings)
-  while tuner.is_running() {
-    reading = @reading()
-    output = tuner.update(@now, reading)
-    expect settings.permitted_outputs.low <= output <= settings.permitted_outputs.high
-    @apply(output)
+  fn reading(edit self) -> F64 {
+    is_glitch = @model.glitches.has(@time) or @rng.chance(@model.glitch_chance)
+    @value() + @model.noise * @rng.normal() + if is_glitch { 2.0 } else { 0.0 }
   }
 
-  tuner
+  fn apply(edit self, output: F64) {
+    var response = 0.0
+    for edit flow in @flows { response += flow.apply(output - 50.0) }
+    @response = response
+    @time += @model.tick
+  }
 }
 
+// Runs an experiment on a new simulator.
 pub fn Multipath.tune(self, settings: Settings = usual, seed: Int = 1) -> Tuner {
   var simulator = MultipathSimulator.new(self, seed)
-  simulator.tune(settings)
+  run_experiment(edit simulator, settings)
 }
 
 // Whether a controller that starts from rest keeps a perfect sensor within 0.1 of 52, from the
@@ -124,12 +116,12 @@ fn Multipath.is_held_by(self, tuning: Tuning, gains: Gains) -> Bool {
   var simulator = MultipathSimulator.new(self)
   var controller = Controller.new(usual, gains, tuning.holding_output)
   controller.set_target(52.0)
-  while simulator.now <= tuning.period * 200 {
-    if simulator.now >= tuning.period * 150 and not simulator.value().is_near(52.0, 0.1) {
+  while simulator.now() <= tuning.period * 200 {
+    if simulator.now() >= tuning.period * 150 and not simulator.value().is_near(52.0, 0.1) {
       return false
     }
 
-    simulator.apply(controller.update(simulator.now, simulator.value()))
+    simulator.apply(controller.update(simulator.now(), simulator.value()))
   }
 
   true

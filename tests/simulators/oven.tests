@@ -1,6 +1,7 @@
 // One particular oven, in degrees Celsius, which is read once a second.
-import autotune { Range, Settings, Tuner, Tuning }
+import autotune { Range, Settings }
 import random
+import ./simulator { Simulator }
 
 pub const oven_settings = Settings {
   target: 180.0,
@@ -16,32 +17,25 @@ pub type OvenSimulator {
   air: F64,
   // What a perfect sensor would read.
   pub readonly temperature: F64,
-  pub readonly now: Duration = 0s,
+  time: Duration = 0s,
   rng: random.Rng,
 }
 
 // Starts as if `output` had been applied for a long time.
 pub fn OvenSimulator.new(output: F64, seed: Int) -> OvenSimulator {
   settled = 20.0 + 3.0 * output
-  OvenSimulator { element: settled, air: settled, temperature: settled, rng: random.new(u16(seed)) }
+  OvenSimulator { element: settled, air: settled, temperature: settled, rng: random.new(seed) }
 }
 
-pub fn OvenSimulator.reading(edit self) -> F64 { @temperature + 0.05 * @rng.normal() }
+pub OvenSimulator is Simulator {
+  fn now(self) -> Duration { @time }
 
-// Runs for one second.
-pub fn OvenSimulator.apply(edit self, output: F64) {
-  @element += (20.0 + 3.0 * output - @element) / 40.0
-  @air += (@element - @air) / 300.0
-  @temperature += (@air - @temperature) / 15.0
-  @now += 1s
-}
+  fn reading(edit self) -> F64 { @temperature + 0.05 * @rng.normal() }
 
-pub fn OvenSimulator.tune(edit self) -> Tuning {
-  var tuner = Tuner.new(oven_settings)
-  while tuner.is_running() {
-    reading = @reading()
-    @apply(tuner.update(@now, reading))
+  fn apply(edit self, output: F64) {
+    @element += (20.0 + 3.0 * output - @element) / 40.0
+    @air += (@element - @air) / 300.0
+    @temperature += (@air - @temperature) / 15.0
+    @time += 1s
   }
-
-  tuner.tuning()
 }
