@@ -75,9 +75,9 @@ pub type Tuner {
 
   // The hysteresis stays as it started at least until the earliest cycles have been refused.
   claim if @stage is :swinging(swing) and @history.latest.size < @settings.required_cycles {
-    swing.changed_at == 0s
+    swing.hysteresis_changed_at == 0s
   }
-  claim if @stage is :swinging(swing) and swing.changed_at == 0s {
+  claim if @stage is :swinging(swing) and swing.hysteresis_changed_at == 0s {
     swing.relay.hysteresis == max(4.0 * swing.noise, @settings.min_hysteresis)
   }
   claim if @stage is :failed(:too_noisy(noise)) { not @settings.has_room_for(4.0 * noise) }
@@ -93,7 +93,7 @@ pub type Tuner {
   claim if @stage is :swinging(swing) {
     @times is not none
       and swing.has_reached(@elapsed())
-      and swing.changed_at <= @elapsed()
+      and swing.hysteresis_changed_at <= @elapsed()
       and @history.completed <= @elapsed().micros()
   }
   claim @elapsed() >= 0s
@@ -101,7 +101,7 @@ pub type Tuner {
   // An experiment goes on only while its cycles don't support gains.
   claim @history.latest.size <= @settings.required_cycles
   claim if @stage is :swinging(swing) {
-    @history.obstacle(@settings, swing.noise, swing.changed_at) is not none
+    @history.obstacle(@settings, swing.noise, swing.hysteresis_changed_at) is not none
   }
   claim if @stage is :measuring_noise(_) { @history.completed == 0 }
 
@@ -198,13 +198,13 @@ pub fn Tuner.update(edit self, now: Duration, reading: F64) -> F64 {
   // as hard as any before it.
   claim if is_measured and @flips == old @flips { @pushes_hardest_if_long_overdue(now - start) }
 
-  // `changed_at` is the time of the last reading that changed the hysteresis. Gains come only from
+  // The swing keeps the time of the last reading that changed the hysteresis. Gains come only from
   // cycles whose first flip was later than that, and with the hysteresis that has held since.
   claim if old @stage is :swinging(before) and @stage is :swinging(after) {
     identical(after.noise, before.noise)
-      and after.changed_at
+      and after.hysteresis_changed_at
         == if after.relay.hysteresis == before.relay.hysteresis {
-          before.changed_at
+          before.hysteresis_changed_at
         } else {
           now - start
         }
@@ -212,13 +212,13 @@ pub fn Tuner.update(edit self, now: Duration, reading: F64) -> F64 {
 
   // The hysteresis is never changed in place of offering gains.
   claim if old @stage is :swinging(before) and @is_running() {
-    @history.obstacle(@settings, before.noise, before.changed_at) is not none
+    @history.obstacle(@settings, before.noise, before.hysteresis_changed_at) is not none
   }
 
   claim if old @stage is :swinging(before) and @stage is :tuned(found) {
     found.hysteresis == before.relay.hysteresis
       and identical(found.noise, before.noise)
-      and every cycle in found.cycles { cycle.start > before.changed_at }
+      and every cycle in found.cycles { cycle.start > before.hysteresis_changed_at }
   }
 
   // The noise is measured for its time and 20 readings, and no longer.
@@ -362,7 +362,7 @@ fn Tuner.measure(edit self, now: Duration, reading: F64) {
       )
       spec levels = swing.relay.levels
       cycle = swing.add(@settings, elapsed, reading, @history.completed + 1) else {
-        swing.narrow_if_overdue(@settings, elapsed, @history)
+        swing.narrow_if_out_of_reach(@settings, elapsed, @history)
         swing.strengthen_if_overdue(@settings, elapsed, @history)
         @moves = proof_only(if swing.relay.levels == levels { @moves } else { @moves + [elapsed] })
         return
@@ -370,7 +370,7 @@ fn Tuner.measure(edit self, now: Duration, reading: F64) {
 
       @moves = proof_only(if swing.relay.levels == levels { @moves } else { @moves + [elapsed] })
       @history.add(cycle, @settings)
-      if @history.obstacle(@settings, swing.noise, swing.changed_at) is none {
+      if @history.obstacle(@settings, swing.noise, swing.hysteresis_changed_at) is none {
         prove are_good_evidence(@history.latest, @settings)
         @stage = stage_after_swing(@settings, swing.noise, swing.relay.hysteresis, @history.latest)
       } else {
@@ -416,7 +416,7 @@ fn Tuner.obstacle(self, elapsed: Duration) -> Obstacle {
   if swing.has_stopped(elapsed) { return :no_crossing }
 
   // The claims on Tuner prove that this panic is never reached.
-  @history.obstacle(@settings, swing.noise, swing.changed_at)
+  @history.obstacle(@settings, swing.noise, swing.hysteresis_changed_at)
     else panic("cycles that agree end the experiment")
 }
 

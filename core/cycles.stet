@@ -182,20 +182,25 @@ pub fn History.has_unlike_shapes(
   self,
   settings: Settings,
   noise: F64,
-  changed_at: Duration,
+  hysteresis_changed_at: Duration,
 ) -> Bool {
-  @has_enough_after(changed_at, settings)
+  @has_enough_after(hysteresis_changed_at, settings)
     and @latest.all(
       cycle => cycle.is_measurable() and cycle.is_clear_of(noise) and cycle.is_resolved()
     )
     and not have_same_shape(@latest, noise)
 }
 
-// Returns none if the latest cycles support gains. The hysteresis last changed at `changed_at`.
-pub fn History.obstacle(self, settings: Settings, noise: F64, changed_at: Duration) -> Obstacle? {
+// Returns none if the latest cycles support gains.
+pub fn History.obstacle(
+  self,
+  settings: Settings,
+  noise: F64,
+  hysteresis_changed_at: Duration,
+) -> Obstacle? {
   claim (result is none)
     == (@latest.size >= settings.required_cycles
-      and (every cycle in @latest { cycle.start > changed_at })
+      and (every cycle in @latest { cycle.start > hysteresis_changed_at })
       and support_gains(@latest, settings, noise))
 
   if @latest.size < settings.required_cycles { return :too_few_cycles }
@@ -212,7 +217,7 @@ pub fn History.obstacle(self, settings: Settings, noise: F64, changed_at: Durati
 
   // The hysteresis changed because the shapes disagreed, so that's the reason until there are
   // enough new cycles to judge.
-  if not @has_enough_after(changed_at, settings) { return :shape_unsettled }
+  if not @has_enough_after(hysteresis_changed_at, settings) { return :shape_unsettled }
 
   // Noise that bends the shape unsettles the period and height too, and no tolerance would cure it.
   if not have_same_shape(@latest, noise) { return :shape_unsettled }

@@ -5,7 +5,7 @@ const tall = Cycle { ..steady, height: 3.0 }
 fn obstacle_after(cycles: [Cycle], settings: Settings = oven, noise: F64 = 0.1) -> Obstacle? {
   var history = History.new()
   for index, cycle in cycles { history.add(Cycle { ..cycle, number: index + 1 }, settings) }
-  history.obstacle(settings, noise, changed_at: 0s)
+  history.obstacle(settings, noise, hysteresis_changed_at: 0s)
 }
 
 test "the first cycle neither helps nor hinders" {
@@ -141,6 +141,7 @@ test "cycles that agree are used only if they began after the hysteresis last ch
     history.add(Cycle { ..steady, number, start: number * 100s }, oven)
   }
 
-  expect history.obstacle(oven, 0.1, changed_at: 200s - 1us) is none
-  expect history.obstacle(oven, 0.1, changed_at: each(200s, 250s, 500s)) == :shape_unsettled
+  expect history.obstacle(oven, 0.1, hysteresis_changed_at: 200s - 1us) is none
+  expect history.obstacle(oven, 0.1, hysteresis_changed_at: each(200s, 250s, 500s))
+    == :shape_unsettled
 }

@@ -16,7 +16,7 @@ const widened_per_height = 0.25
 
 // If a process rises ten times as fast as it falls, a correction goes three times too far, or six
 // times near an end of the range. It has to go less than twice too far for the swing to settle.
-const correction_after_a_stall = 0.25
+const gentle_correction = 0.25
 
 // How far the reading has to pass the target to flip the output, at first.
 pub fn hysteresis_for(settings: Settings, noise: F64) -> F64 {
@@ -45,7 +45,8 @@ pub type Relay {
   pub readonly previous: Range,
   // The lowest and the highest level so far.
   pub readonly extremes: Range,
-  has_stalled: Bool = false,
+  // The first stall shows that corrections go too far, so this is true from then on.
+  corrects_gently: Bool = false,
 }
 
 // Starts by pushing `reading` toward the target.
@@ -129,11 +130,7 @@ pub fn Relay.recenter(edit self, settings: Settings, duty: F64) {
   // The center moves at most halfway to either level. That keeps the old center between the new
   // levels, so one disturbed cycle is unlikely to leave them both on the same side of the target.
   full_share = duty.clamp(0.25, 0.75)
-  share = if @has_stalled {
-    0.5 + (full_share - 0.5) * correction_after_a_stall
-  } else {
-    full_share
-  }
+  share = if @corrects_gently { 0.5 + (full_share - 0.5) * gentle_correction } else { full_share }
 
   permitted = settings.permitted_outputs
 
@@ -158,7 +155,8 @@ pub fn Relay.recenter(edit self, settings: Settings, duty: F64) {
 }
 
 // Moves the level that's in use out to where it was in `earlier`, and says whether that's further.
-// The other level stays, since its earlier value might stall the swing in turn.
+// If it is, the swing has stalled. The other level stays, since its earlier value might stall the
+// swing in turn.
 pub fn Relay.strengthen(edit self, settings: Settings, earlier: Range) -> Bool {
   if @is_high(settings) and earlier.high > @levels.high {
     @levels.high = earlier.high
@@ -168,7 +166,7 @@ pub fn Relay.strengthen(edit self, settings: Settings, earlier: Range) -> Bool {
     return false
   }
 
-  @has_stalled = true
+  @corrects_gently = true
   true
 }
 

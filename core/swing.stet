@@ -10,14 +10,19 @@ import ./wave { Wave }
 const spoiled_cycles = 2
 
 // Three times the hysteresis makes a half cycle last up to about one and a half of the old periods,
-// so a flip that takes this many is overdue.
-const overdue_periods = 3
+// so a widened hysteresis that isn't passed in this many is out of reach.
+const periods_to_reach_hysteresis = 3
+
+// A flip usually takes half a period. One that takes this many is overdue, and the output in use is
+// then taken to be too weak.
+const periods_until_overdue = 3
 
 // A cycle that's under way. It has a `first_half` once the output has flipped back.
 type OpenCycle {
   start: Duration,
   first_half: Duration? = none,
   wave: Wave = Wave.new(),
+  // Whether an output was strengthened during this cycle, because its flip was overdue.
   has_stalled: Bool = false,
 }
 
@@ -31,7 +36,7 @@ pub type Swing {
   // This is none until the first flip, since the approach to the target isn't part of any cycle.
   open: OpenCycle? = none,
   // When the hysteresis last changed, or 0 if it hasn't. That reading was judged by the old one.
-  pub readonly changed_at: Duration = 0s,
+  pub readonly hysteresis_changed_at: Duration = 0s,
   // How many times in a row the latest cycles' shapes have disagreed, until that's enough to widen.
   disagreements: Int = 0,
 }
@@ -80,7 +85,7 @@ pub fn Swing.add(
     or (result is some(stalled) and stalled.has_stalled)
     or (result is some(done)
       and done.number > 1
-      and done.start > @changed_at
+      and done.start > @hysteresis_changed_at
       and done.readings >= 10
       and not (0.45 <= done.duty() <= 0.55))
 
@@ -132,7 +137,10 @@ pub fn Swing.add(
 // The first cycle is lopsided by how it began, and so is one in which the hysteresis changed. A
 // very short one may be just a spike of noise.
 fn Swing.calls_for_correction(self, cycle: Cycle) -> Bool {
-  cycle.number > 1 and cycle.start > @changed_at and cycle.is_measurable() and cycle.is_lopsided()
+  cycle.number > 1
+    and cycle.start > @hysteresis_changed_at
+    and cycle.is_measurable()
+    and cycle.is_lopsided()
 }
 
 // Call this as each cycle ends. Noise that wanders bends a larger swing less. It makes cycles
@@ -150,18 +158,23 @@ pub fn Swing.widen_if_shapes_keep_disagreeing(
 
   claim identical(@relay.levels, old @relay.levels)
 
-  if not history.has_unlike_shapes(settings, @noise, @changed_at) {
+  if not history.has_unlike_shapes(settings, @noise, @hysteresis_changed_at) {
     @disagreements = 0
   } else if @disagreements < history.latest.size + spoiled_cycles {
     @disagreements += 1
   } else if @relay.widen(settings, mean_height(history.latest)) {
-    @changed_at = time
+    @hysteresis_changed_at = time
   }
 }
 
 // The two outputs may not carry the reading as far as a widened hysteresis, and the swing would
 // then never flip again.
-pub fn Swing.narrow_if_overdue(edit self, settings: Settings, time: Duration, history: History) {
+pub fn Swing.narrow_if_out_of_reach(
+  edit self,
+  settings: Settings,
+  time: Duration,
+  history: History,
+) {
   claim if settings.mistake() is none
       and is_allowed_hysteresis(old @relay.hysteresis, @noise, settings) {
     is_allowed_hysteresis(@relay.hysteresis, @noise, settings)
@@ -170,10 +183,10 @@ pub fn Swing.narrow_if_overdue(edit self, settings: Settings, time: Duration, hi
   claim identical(@relay.levels, old @relay.levels)
 
   if not @relay.is_widened(settings, @noise) { return }
-  last_flip = @last_flip() else return
-  if history.latest.all(cycle => time - last_flip > cycle.period * overdue_periods) {
+  still = time - (@last_flip() else return)
+  if history.latest.all(cycle => still > cycle.period * periods_to_reach_hysteresis) {
     @relay.narrow(settings, @noise)
-    @changed_at = time
+    @hysteresis_changed_at = time
   }
 }
 
@@ -188,16 +201,16 @@ pub fn Swing.strengthen_if_overdue(
   history: History,
 ) {
   still = time - (@last_flip() else return)
-  if not history.latest.all(cycle => still > wait_after(cycle)) { return }
-  is_long_overdue = history.latest.all(cycle => still > wait_after(cycle) * 2)
+  if not history.latest.all(cycle => still > overdue_after(cycle)) { return }
+  is_long_overdue = history.latest.all(cycle => still > overdue_after(cycle) * 2)
   earlier = if is_long_overdue { @relay.extremes } else { @relay.previous }
   if edit @open is some(open) and @relay.strengthen(settings, earlier) { open.has_stalled = true }
 }
 
-// How long a flip may take after this cycle. One that stalled has such a wait in it already, and
-// tripling that with each stall would soon outlast any time limit.
-fn wait_after(cycle: Cycle) -> Duration {
-  if cycle.has_stalled { cycle.period } else { cycle.period * overdue_periods }
+// How long a flip may take before it's overdue, going by this cycle. One that stalled has such a
+// wait in it already, and tripling that with each stall would soon outlast any time limit.
+fn overdue_after(cycle: Cycle) -> Duration {
+  if cycle.has_stalled { cycle.period } else { cycle.period * periods_until_overdue }
 }
 
 // Whether the output has been still for the last quarter of the swing's time. Any experiment that
