@@ -361,7 +361,7 @@ fn Tuner.measure(edit self, now: Duration, reading: F64) {
         }
       )
       spec levels = swing.relay.levels
-      cycle = swing.add(@settings, elapsed, reading, @history.completed + 1) else {
+      cycle = swing.follow(@settings, elapsed, reading, @history.completed + 1) else {
         swing.narrow_if_out_of_reach(@settings, elapsed, @history)
         swing.strengthen_if_overdue(@settings, elapsed, @history)
         @moves = proof_only(if swing.relay.levels == levels { @moves } else { @moves + [elapsed] })

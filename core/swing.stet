@@ -66,8 +66,9 @@ pub spec fn Swing.accounts_for_moves(self, moves: [Duration]) -> Bool {
   open.has_stalled or every move in moves { move <= open.start }
 }
 
-// If the reading completes a cycle, returns that cycle with the given number.
-pub fn Swing.add(
+// Takes a reading, which may flip the relay. If that ends a cycle, corrects the outputs by it, and
+// returns it with the given number.
+pub fn Swing.follow(
   edit self,
   settings: Settings,
   time: Duration,
@@ -89,27 +90,36 @@ pub fn Swing.add(
       and done.readings >= 10
       and not (0.45 <= done.duty() <= 0.55))
 
+  if edit @open is some(open) { open.wave.add(time - open.start, reading - settings.target) }
   has_flipped = @relay.follow(settings.target, reading)
-  edit open = @open else {
-    if has_flipped { @open = OpenCycle { start: time } }
-    return none
-  }
-
-  age = time - open.start
-  open.wave.add(age, reading - settings.target)
   if not has_flipped { return none }
-  first_half = open.first_half else {
-    open.first_half = age
+  cycle = try @record_flip(settings, time, number)
+  @correct_outputs(settings, cycle)
+  cycle
+}
+
+// The first flip starts a cycle. After that, every second one ends a cycle and starts the next.
+fn Swing.record_flip(edit self, settings: Settings, time: Duration, number: Int) -> Cycle? {
+  edit open = @open else {
+    @open = OpenCycle { start: time }
     return none
   }
 
+  first_half = open.first_half else {
+    open.first_half = time - open.start
+    return none
+  }
+
+  period = time - open.start
+
+  // The relay is now back where it was for the first half.
+  high_time = if @relay.is_high(settings) { first_half } else { period - first_half }
   [first, second, third, fourth, fifth] = open.wave.harmonics()
   cycle = Cycle {
     number,
     start: open.start,
-    period: age,
-    // The relay is now back where it was for the first half.
-    high_time: if @relay.is_high(settings) { first_half } else { age - first_half },
+    period,
+    high_time,
     outputs: @relay.levels,
     height: first.height(),
     third_harmonic: third.height(),
@@ -122,6 +132,11 @@ pub fn Swing.add(
     has_stalled: open.has_stalled,
   }
 
+  @open = OpenCycle { start: time }
+  cycle
+}
+
+fn Swing.correct_outputs(edit self, settings: Settings, cycle: Cycle) {
   if cycle.has_stalled {
     // Its duty only shows how long the tuner waited. Closing the gap between the outputs again
     // leaves them halfway back to the earlier ones.
@@ -129,9 +144,6 @@ pub fn Swing.add(
   } else if @calls_for_correction(cycle) {
     @relay.recenter(settings, cycle.duty())
   }
-
-  @open = OpenCycle { start: time }
-  cycle
 }
 
 // The first cycle is lopsided by how it began, and so is one in which the hysteresis changed. A
