@@ -100,9 +100,7 @@ pub type Tuner {
 
   // An experiment goes on only while its cycles don't support gains.
   claim @history.latest.size <= @settings.required_cycles
-  claim if @stage is :swinging(swing) {
-    @history.obstacle(@settings, swing.noise, swing.hysteresis_changed_at) is not none
-  }
+  claim if @stage is :swinging(swing) { swing.obstacle(@settings, @history) is not none }
   claim if @stage is :measuring_noise(_) { @history.completed == 0 }
 
   // Cycle 1 runs from the first flip to the third, cycle 2 from there to the fifth, and so on.
@@ -212,7 +210,7 @@ pub fn Tuner.update(edit self, now: Duration, reading: F64) -> F64 {
 
   // The hysteresis is never changed in place of offering gains.
   claim if old @stage is :swinging(before) and @is_running() {
-    @history.obstacle(@settings, before.noise, before.hysteresis_changed_at) is not none
+    before.obstacle(@settings, @history) is not none
   }
 
   claim if old @stage is :swinging(before) and @stage is :tuned(found) {
@@ -327,6 +325,7 @@ fn Tuner.reason_to_stop(self, now: Duration, reading: F64) -> Failure? {
   if elapsed >= @settings.time_limit { :timed_out(@obstacle(elapsed)) } else { none }
 }
 
+// Gives a reading that's safe and in time to the current stage, which may lead to the next.
 fn Tuner.measure(edit self, now: Duration, reading: F64) {
   proved require now >= (@times?.latest else now)
   proved require now - (@started() else now) < @settings.time_limit
@@ -348,49 +347,56 @@ fn Tuner.measure(edit self, now: Duration, reading: F64) {
   match edit @stage {
     :measuring_noise(meter) => {
       meter.add(elapsed, reading)
-      if elapsed >= @settings.noise_time and meter.noise() is some(noise) {
-        @stage = stage_after_noise(@settings, noise, meter.mean_reading, elapsed, reading)
-      }
+      @stage = stage_after_noise(meter, @settings, elapsed, reading) else return
     }
     :swinging(swing) => {
-      @flips = proof_only(
-        if swing.relay.is_passed_by(@settings.target, reading) {
-          @flips + [elapsed]
-        } else {
-          @flips
-        }
-      )
-      spec levels = swing.relay.levels
-      cycle = swing.follow(@settings, elapsed, reading, @history.completed + 1) else {
-        swing.narrow_if_out_of_reach(@settings, elapsed, @history)
-        swing.strengthen_if_overdue(@settings, elapsed, @history)
-        @moves = proof_only(if swing.relay.levels == levels { @moves } else { @moves + [elapsed] })
-        return
-      }
-
-      @moves = proof_only(if swing.relay.levels == levels { @moves } else { @moves + [elapsed] })
-      @history.add(cycle, @settings)
-      if @history.obstacle(@settings, swing.noise, swing.hysteresis_changed_at) is none {
-        prove are_good_evidence(@history.latest, @settings)
+      spec before = swing.relay
+      supports_gains = drive(edit swing, edit @history, @settings, elapsed, reading)
+      @flips =
+        proof_only(with_time(@flips, elapsed, before.is_passed_by(@settings.target, reading)))
+      @moves = proof_only(with_time(@moves, elapsed, swing.relay.levels != before.levels))
+      if supports_gains {
         @stage = stage_after_swing(@settings, swing.noise, swing.relay.hysteresis, @history.latest)
-      } else {
-        swing.widen_if_shapes_keep_disagreeing(@settings, elapsed, @history)
       }
     }
     :tuned(_) | :failed(_) => {}
   }
 }
 
+// This is none until the noise has been measured for long enough.
 fn stage_after_noise(
+  meter: NoiseMeter,
   settings: Settings,
-  noise: F64,
-  resting: F64,
   elapsed: Duration,
   reading: F64,
-) -> Stage {
+) -> Stage? {
+  if elapsed < settings.noise_time { return none }
+  noise = try meter.noise()
   hysteresis = hysteresis_for(settings, noise)
   if not settings.has_room_for(hysteresis) { return :failed(:too_noisy(noise)) }
-  :swinging(Swing.new(Relay.new(settings, hysteresis, reading), noise, resting, elapsed))
+  :swinging(Swing.new(Relay.new(settings, hysteresis, reading), noise, meter.mean_reading, elapsed))
+}
+
+// Takes the swing on by one reading, and says whether its cycles now support gains.
+fn drive(
+  edit swing: Swing,
+  edit history: History,
+  settings: Settings,
+  elapsed: Duration,
+  reading: F64,
+) -> Bool {
+  proved require swing.has_reached(elapsed - 1us) and elapsed > 0s
+  proved require history.completed < elapsed.micros()
+
+  cycle = swing.follow(settings, elapsed, reading, history.completed + 1) else {
+    swing.rescue_if_stuck(settings, elapsed, history)
+    return false
+  }
+
+  history.add(cycle, settings)
+  if swing.obstacle(settings, history) is none { return true }
+  swing.widen_if_shapes_keep_disagreeing(settings, elapsed, history)
+  false
 }
 
 fn stage_after_swing(settings: Settings, noise: F64, hysteresis: F64, agreeing: [Cycle]) -> Stage {
@@ -416,8 +422,12 @@ fn Tuner.obstacle(self, elapsed: Duration) -> Obstacle {
   if swing.has_stopped(elapsed) { return :no_crossing }
 
   // The claims on Tuner prove that this panic is never reached.
-  @history.obstacle(@settings, swing.noise, swing.hysteresis_changed_at)
-    else panic("cycles that agree end the experiment")
+  swing.obstacle(@settings, @history) else panic("cycles that agree end the experiment")
+}
+
+// Adds `time` to the times at which something happened, if it happened then.
+spec fn with_time(times: [Duration], time: Duration, has_happened: Bool) -> [Duration] {
+  if has_happened { times + [time] } else { times }
 }
 
 // The time of the first reading, for claims.

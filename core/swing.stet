@@ -1,6 +1,7 @@
 // Drives the relay, and cuts the readings that result into cycles.
 
 import ./cycles { Cycle, History, mean_height }
+import ./failure { Obstacle }
 import ./relay { Relay, is_allowed_hysteresis }
 import ./settings { Settings }
 import ./wave { Wave }
@@ -155,6 +156,11 @@ fn Swing.calls_for_correction(self, cycle: Cycle) -> Bool {
     and cycle.is_lopsided()
 }
 
+// What keeps the latest cycles from supporting gains, or none if they do.
+pub fn Swing.obstacle(self, settings: Settings, history: History) -> Obstacle? {
+  history.obstacle(settings, @noise, @hysteresis_changed_at)
+}
+
 // Call this as each cycle ends. Noise that wanders bends a larger swing less. It makes cycles
 // lopsided too, so this goes by their shapes, whether or not they're lopsided.
 pub fn Swing.widen_if_shapes_keep_disagreeing(
@@ -179,14 +185,15 @@ pub fn Swing.widen_if_shapes_keep_disagreeing(
   }
 }
 
+// Call this for each reading that doesn't end a cycle.
+pub fn Swing.rescue_if_stuck(edit self, settings: Settings, time: Duration, history: History) {
+  @narrow_if_out_of_reach(settings, time, history)
+  @strengthen_if_overdue(settings, time, history)
+}
+
 // The two outputs may not carry the reading as far as a widened hysteresis, and the swing would
 // then never flip again.
-pub fn Swing.narrow_if_out_of_reach(
-  edit self,
-  settings: Settings,
-  time: Duration,
-  history: History,
-) {
+fn Swing.narrow_if_out_of_reach(edit self, settings: Settings, time: Duration, history: History) {
   claim if settings.mistake() is none
       and is_allowed_hysteresis(old @relay.hysteresis, @noise, settings) {
     is_allowed_hysteresis(@relay.hysteresis, @noise, settings)
@@ -206,12 +213,7 @@ pub fn Swing.narrow_if_out_of_reach(
 // then be no more cycles to correct it by. So that output goes back to what it was before, and if
 // that isn't enough, as far as it has ever been. Doing that at once would undo all of a cold
 // start's corrections.
-pub fn Swing.strengthen_if_overdue(
-  edit self,
-  settings: Settings,
-  time: Duration,
-  history: History,
-) {
+fn Swing.strengthen_if_overdue(edit self, settings: Settings, time: Duration, history: History) {
   still = time - (@last_flip() else return)
   if not history.latest.all(cycle => still > overdue_after(cycle)) { return }
   is_long_overdue = history.latest.all(cycle => still > overdue_after(cycle) * 2)
