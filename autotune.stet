@@ -59,70 +59,63 @@ pub type Tuner {
   flips: ProofOnly<List<Duration>> = proof_only([]),
   moves: ProofOnly<List<Duration>> = proof_only([]),
 }
+  // The settings are good, and the experiment doesn't outlast its time limit.
   claim @settings.mistake() is none
-  claim if @stage is :swinging(swing) { @settings.permits(swing.relay.levels) }
-  claim if @stage is :swinging(swing) { swing.relay.levels.low <= swing.relay.levels.high }
-  claim if @stage is :swinging(swing) {
-    @settings.permits(swing.relay.previous) and @settings.permits(swing.relay.extremes)
-  }
-  claim if @stage is :swinging(swing) { swing.relay.is_within_extremes() }
-  claim if @stage is :swinging(swing) {
-    is_allowed_hysteresis(swing.relay.hysteresis, swing.noise, @settings)
-  }
-  claim if @stage is :tuned(found) {
-    is_allowed_hysteresis(found.hysteresis, found.noise, @settings)
-  }
-
-  // The hysteresis stays as it started at least until the earliest cycles have been refused.
-  claim if @stage is :swinging(swing) and @history.latest.size < @settings.required_cycles {
-    swing.hysteresis_changed_at == 0s
-  }
-  claim if @stage is :swinging(swing) and swing.hysteresis_changed_at == 0s {
-    swing.relay.hysteresis == max(4.0 * swing.noise, @settings.min_hysteresis)
-  }
-  claim if @stage is :failed(:too_noisy(noise)) { not @settings.has_room_for(4.0 * noise) }
+  claim @elapsed() >= 0s
   claim if @is_running() and @times is some(times) {
     times.latest - times.first < @settings.time_limit
   }
 
-  // Each reading that's measured is at least a microsecond after the last, so no count can
-  // overflow.
-  claim if @stage is :measuring_noise(meter) {
-    meter.count <= @elapsed().micros() + 1 and (@times is not none or meter.count == 0)
+  // Cycle 1 runs from the first flip to the third, cycle 2 from there to the fifth, and so on. One
+  // in which the two outputs changed is marked as having stalled.
+  claim @history.latest.size <= @settings.required_cycles
+  claim every move in @moves { move <= @elapsed() }
+  claim every cycle in @history.latest {
+    cycle.lies_between(@flips)
+      and cycle.period > 0s
+      and cycle.start + cycle.period <= @elapsed()
+      and (cycle.has_stalled or cycle.avoids(@moves))
   }
+
+  // While the noise is measured, nothing has swung yet. Each reading that's measured is at least a
+  // microsecond after the last, so neither this count nor that of the cycles can overflow.
+  claim if @stage is :measuring_noise(meter) {
+    @history.completed == 0
+      and @flips.is_empty()
+      and @moves.is_empty()
+      and meter.count <= @elapsed().micros() + 1
+      and (@times is not none or meter.count == 0)
+  }
+
+  // The swing keeps to the caller's limits, and goes on only while its cycles don't support gains.
+  claim if @stage is :swinging(swing) {
+    swing.relay.has_permitted_levels(@settings)
+      and swing.has_allowed_hysteresis(@settings, @history)
+      and swing.obstacle(@settings, @history) is not none
+  }
+
+  // The swing's own records agree with the clock, the flips and the moves.
   claim if @stage is :swinging(swing) {
     @times is not none
       and swing.has_reached(@elapsed())
       and swing.hysteresis_changed_at <= @elapsed()
       and @history.completed <= @elapsed().micros()
+      and swing.accounts_for(@flips, @history.completed)
+      and swing.accounts_for_moves(@moves)
   }
-  claim @elapsed() >= 0s
-
-  // An experiment goes on only while its cycles don't support gains.
-  claim @history.latest.size <= @settings.required_cycles
-  claim if @stage is :swinging(swing) { swing.obstacle(@settings, @history) is not none }
-  claim if @stage is :measuring_noise(_) { @history.completed == 0 }
-
-  // Cycle 1 runs from the first flip to the third, cycle 2 from there to the fifth, and so on.
-  claim every cycle in @history.latest { cycle.lies_between(@flips) and cycle.period > 0s }
-  claim if @stage is :measuring_noise(_) { @flips.is_empty() }
-  claim if @stage is :swinging(swing) { swing.accounts_for(@flips, @history.completed) }
-
-  // A cycle in which the two outputs changed is marked as having stalled.
-  claim every move in @moves { move <= @elapsed() }
-  claim every cycle in @history.latest {
-    cycle.start + cycle.period <= @elapsed() and (cycle.has_stalled or cycle.avoids(@moves))
-  }
-  claim if @stage is :measuring_noise(_) { @moves.is_empty() }
-  claim if @stage is :swinging(swing) { swing.accounts_for_moves(@moves) }
 
   // Gains come from the latest cycles, and only if those support them.
-  claim if @stage is :tuned(found) { identical(found.cycles, @history.latest) }
-  claim if @stage is :tuned(found) { are_good_evidence(found.cycles, @settings) }
-  claim if @stage is :tuned(found) { support_gains(found.cycles, @settings, found.noise) }
   claim if @stage is :tuned(found) {
-    found.follows_from_its_cycles(@settings) and found.is_safe_to_try(@settings)
+    identical(found.cycles, @history.latest)
+      and are_good_evidence(found.cycles, @settings)
+      and support_gains(found.cycles, @settings, found.noise)
+      and is_allowed_hysteresis(found.hysteresis, found.noise, @settings)
+      and found.follows_from_its_cycles(@settings)
+      and found.is_safe_to_try(@settings)
   }
+
+  // Noise ends the experiment only if it leaves no room to swing.
+  claim if @stage is :failed(:too_noisy(noise)) { not @settings.has_room_for(4.0 * noise) }
 
 pub fn Tuner.new(settings: Settings) -> Tuner fails BadSetting {
   claim succeeds == (settings.mistake() is none)

@@ -69,8 +69,12 @@ pub fn Relay.output(self, settings: Settings) -> F64 {
   if @is_high(settings) { @levels.high } else { @levels.low }
 }
 
-pub spec fn Relay.is_within_extremes(self) -> Bool {
-  [@levels, @previous].all(pair => @extremes.low <= pair.low and pair.high <= @extremes.high)
+// Whether the levels are in order, and they and the earlier ones that they may go back to are all
+// permitted, and within the extremes.
+pub spec fn Relay.has_permitted_levels(self, settings: Settings) -> Bool {
+  @levels.low <= @levels.high
+    and [@levels, @previous, @extremes].all(pair => settings.permits(pair))
+    and [@levels, @previous].all(pair => @extremes.low <= pair.low and pair.high <= @extremes.high)
 }
 
 // Whether `output` pushes the reading harder than `other` does, in the way that it's pushed.

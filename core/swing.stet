@@ -67,6 +67,17 @@ pub spec fn Swing.accounts_for_moves(self, moves: [Duration]) -> Bool {
   open.has_stalled or every move in moves { move <= open.start }
 }
 
+// Whether the hysteresis is within its limits, and stayed as it started at least until the earliest
+// cycles had been refused.
+pub spec fn Swing.has_allowed_hysteresis(self, settings: Settings, history: History) -> Bool {
+  is_allowed_hysteresis(@relay.hysteresis, @noise, settings)
+    and if @hysteresis_changed_at == 0s {
+      @relay.hysteresis == max(4.0 * @noise, settings.min_hysteresis)
+    } else {
+      history.latest.size >= settings.required_cycles
+    }
+}
+
 // Takes a reading, which may flip the relay. If that ends a cycle, corrects the outputs by it, and
 // returns it with the given number.
 pub fn Swing.follow(
