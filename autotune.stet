@@ -11,7 +11,7 @@ pub module
 must not panic
 
 import ./core/controller
-import ./core/cycles { History, support_gains }
+import ./core/cycles { History, are_steady, are_well_measured }
 import ./core/failure
 import ./core/gains
 import ./core/leg
@@ -108,7 +108,7 @@ pub type Tuner {
   claim if @stage is :tuned(found) {
     identical(found.cycles, @history.latest)
       and are_good_evidence(found.cycles, @settings)
-      and support_gains(found.cycles, @settings, found.noise)
+      and are_well_measured(found.cycles, @settings, found.noise)
       and is_allowed_hysteresis(found.hysteresis, found.noise, @settings)
       and found.follows_from_its_cycles(@settings)
       and found.is_safe_to_try(@settings)
@@ -276,7 +276,7 @@ pub fn Tuner.tuning(self) -> Tuning fails Failure {
     not @is_running() and are_good_evidence(result.cycles, @settings)
   }
 
-  claim if succeeds { support_gains(result.cycles, @settings, result.noise) }
+  claim if succeeds { are_well_measured(result.cycles, @settings, result.noise) }
   claim if succeeds {
     is_allowed_hysteresis(result.hysteresis, result.noise, @settings)
   }
@@ -449,18 +449,12 @@ spec fn Tuner.pushes_hardest_if_long_overdue(self, time: Duration) -> Bool {
   }
 }
 
-// There are as many cycles as required, they're consecutive, none is the first, is lopsided or is
-// shorter than the caller allows, and each agrees with every other.
+// There are as many cycles as required, they're consecutive, none is the first, and they're steady.
+// That means that none is lopsided or shorter than `min_period`, and that they all agree. Gains
+// also need the cycles to be well measured, which is claimed apart since it depends on the noise.
 pub spec fn are_good_evidence(evidence: [Cycle], settings: Settings) -> Bool {
-  limit = 1.0 + settings.tolerance
   evidence.size == settings.required_cycles
     and (every i in 1..evidence.size { evidence[i].number == evidence[i - 1].number + 1 })
-    and (every cycle in evidence { cycle.number > 1 and 0.45 <= cycle.duty() <= 0.55 })
-    and (every cycle in evidence { cycle.period >= settings.min_period })
-    and every a in evidence {
-      every b in evidence {
-        a.height <= b.height * limit
-          and a.period.float_seconds() <= b.period.float_seconds() * limit
-      }
-    }
+    and (every cycle in evidence { cycle.number > 1 })
+    and are_steady(evidence, settings)
 }

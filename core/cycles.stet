@@ -201,7 +201,8 @@ pub fn History.obstacle(
   claim (result is none)
     == (@latest.size >= settings.required_cycles
       and (every cycle in @latest { cycle.start > hysteresis_changed_at })
-      and support_gains(@latest, settings, noise))
+      and are_steady(@latest, settings)
+      and are_well_measured(@latest, settings, noise))
 
   if @latest.size < settings.required_cycles { return :too_few_cycles }
   if @latest.any(cycle => cycle.period < settings.min_period) { return :below_min_period }
@@ -264,24 +265,31 @@ fn agree(values: [F64], tolerance: F64) -> Bool {
   values.all(value => largest <= value * (1.0 + tolerance))
 }
 
-// Every cycle counts and isn't lopsided, and they all agree. The numbers are those in NOTES.md.
-pub spec fn support_gains(cycles: [Cycle], settings: Settings, noise: F64) -> Bool {
+// Gains need cycles that pass both this and `are_well_measured`, which have no condition in common.
+// This is about how the process swung: no cycle is lopsided or shorter than the caller allows, and
+// each agrees with every other in period and height. The numbers in both are those in NOTES.md.
+pub spec fn are_steady(cycles: [Cycle], settings: Settings) -> Bool {
   limit = 1.0 + settings.tolerance
   (every cycle in cycles {
     cycle.period >= settings.min_period
-      and not cycle.has_stalled
-      and cycle.readings >= 10
-      and cycle.changes >= 8
-      and cycle.height > 4.0 * noise
-      and cycle.height >= 3.0 * cycle.finest_change
-      and (settings.min_hysteresis != 0.0 or not cycle.may_be_two_valued())
       and 0.45 <= F64(cycle.high_time.micros()) / F64(cycle.period.micros()) <= 0.55
   })
-    and have_same_shape(cycles, noise)
     and every a in cycles {
       every b in cycles {
         a.height <= b.height * limit
           and a.period.float_seconds() <= b.period.float_seconds() * limit
       }
     }
+}
+
+// Whether the readings show the cycles' true shape, unspoiled by a stall, the sensor or its noise.
+pub spec fn are_well_measured(cycles: [Cycle], settings: Settings, noise: F64) -> Bool {
+  have_same_shape(cycles, noise) and every cycle in cycles {
+    not cycle.has_stalled
+      and cycle.readings >= 10
+      and cycle.changes >= 8
+      and cycle.height > 4.0 * noise
+      and cycle.height >= 3.0 * cycle.finest_change
+      and (settings.min_hysteresis != 0.0 or not cycle.may_be_two_valued())
+  }
 }
