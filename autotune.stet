@@ -11,9 +11,10 @@ pub module
 must not panic
 
 import ./core/controller
-import ./core/cycles { History, are_steady, are_well_measured }
+import ./core/cycles
 import ./core/failure
 import ./core/gains
+import ./core/history { History, are_steady, are_well_measured }
 import ./core/leg
 import ./core/noise { NoiseMeter }
 import ./core/refusal

@@ -1,7 +1,8 @@
 // Drives the relay, and cuts the readings that result into cycles.
 
-import ./cycles { Cycle, History, mean_height }
+import ./cycles { Cycle, mean_height }
 import ./failure { Obstacle }
+import ./history { History }
 import ./relay { Relay, is_allowed_hysteresis }
 import ./settings { Settings }
 import ./wave { Wave }

@@ -1,10 +1,11 @@
 // What a successful experiment found.
 
 import math { pi }
-import ./cycles { Cycle, are_jagged, jump_in }
+import ./cycles { Cycle }
 import ./failure { Failure }
 import ./gains { Gains, Response }
 import ./settings { Effect, Settings }
+import ./shape { are_jagged, jump_in }
 
 pub data Tuning {
   // These leave a wide margin for a process that changes. Start with them.
