@@ -25,7 +25,7 @@ pub data Cycle {
   third_harmonic: F64,
   // The sine wave whose height is `height`, with its phase.
   fundamental: Harmonic,
-  // The sine waves at two to five times the frequency, which give the swing its shape.
+  // The second to fifth harmonics, in that order, which give the swing its shape.
   overtones: [Harmonic; 4],
   // The cycle's mean reading, less the mean from before the output first moved.
   shift: F64,
@@ -68,8 +68,7 @@ pub spec fn Cycle.avoids(self, times: [Duration]) -> Bool {
   every time in times { time <= @start or time >= @start + @period }
 }
 
-pub fn mean_height(cycles: [Cycle]) -> F64 { cycles.sum(cycle => cycle.height / F64(cycles.size)) }
-
-pub fn mean_readings(cycles: [Cycle]) -> F64 {
-  cycles.sum(cycle => F64(cycle.readings) / F64(cycles.size))
+// Each value is divided first, since their sum could overflow.
+pub fn mean(cycles: [Cycle], value_of: fn(Cycle) -> F64) -> F64 {
+  cycles.sum(cycle => value_of(cycle) / F64(cycles.size))
 }

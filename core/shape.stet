@@ -1,6 +1,6 @@
 // What the shapes of cycles show about the process and its sensor.
 
-import ./cycles { Cycle, mean_height, mean_readings }
+import ./cycles { Cycle, mean }
 import ./settings { Range }
 import ./wave { Harmonic }
 
@@ -26,27 +26,34 @@ const lean_of_lags = Range { low: -0.25, high: 0.5 }
 // inside that to show that the sensor has a value between them.
 const max_shift_per_height = 0.3
 
-// The third harmonic as a share of a square wave's, timed from where the fundamental rises through
-// 0. Its sine is 1 for a square wave and -1/3 for a triangle, and both have a cosine of 0.
+// A harmonic as a share of a square wave's, timed from where the fundamental rises through 0.
+fn against_square(cycle: Cycle, harmonic: Harmonic, multiple: F64) -> Harmonic {
+  harmonic.advanced(-multiple * cycle.fundamental.phase()) / cycle.height * multiple
+}
+
+// Its sine is 1 for a square wave and -1/3 for a triangle, and both have a cosine of 0.
 fn corners_of(cycle: Cycle) -> Harmonic {
-  cycle.overtones[1].advanced(-3.0 * cycle.fundamental.phase()) / cycle.height * 3.0
+  [_, third, _, _] = cycle.overtones
+  against_square(cycle, third, 3.0)
 }
 
-// The same for the fifth harmonic, whose sine is 1 for a square wave and 1/5 for a triangle.
+// Its sine is 1 for a square wave and 1/5 for a triangle.
 fn ripple_of(cycle: Cycle) -> Harmonic {
-  cycle.overtones[3].advanced(-5.0 * cycle.fundamental.phase()) / cycle.height * 5.0
+  [_, _, _, fifth] = cycle.overtones
+  against_square(cycle, fifth, 5.0)
 }
 
-fn mean_of(cycles: [Cycle], harmonic_of: fn(Cycle) -> Harmonic) -> Harmonic {
-  var mean = Harmonic {}
-  for cycle in cycles { mean += harmonic_of(cycle) / F64(cycles.size) }
-  mean
+fn mean_harmonic(cycles: [Cycle], harmonic_of: fn(Cycle) -> Harmonic) -> Harmonic {
+  Harmonic {
+    sine: mean(cycles, cycle => harmonic_of(cycle).sine),
+    cosine: mean(cycles, cycle => harmonic_of(cycle).cosine),
+  }
 }
 
 // Whether the swing has teeth or spikes, which no dead time and lags could give it. Noise can bend
 // one cycle that way, so this goes by their mean shape.
 pub fn are_jagged(cycles: [Cycle]) -> Bool {
-  corners = mean_of(cycles, cycle => corners_of(cycle))
+  corners = mean_harmonic(cycles, corners_of)
   corners.sine < -1.0 / 3.0 or not lean_of_lags.has(corners.cosine)
 }
 
@@ -54,14 +61,16 @@ pub fn are_jagged(cycles: [Cycle]) -> Bool {
 // cancel the third harmonic and make a swing look smooth, but the fifth then no longer follows from
 // the third. So this is how much of the fifth neither lags nor noise explain.
 pub fn jump_in(cycles: [Cycle], noise: F64) -> F64 {
-  corners = mean_of(cycles, cycle => corners_of(cycle))
-  ripple = mean_of(cycles, cycle => ripple_of(cycle))
+  corners = mean_harmonic(cycles, corners_of)
+  ripple = mean_harmonic(cycles, ripple_of)
 
   // Lags turn the fifth twice as far as the third, and leave 1/5^n of it if they leave 1/3^n of
   // that. This is exact for a square, a triangle and a parabola, and is close between them.
   size = corners.height().pow(5.0.ln() / 3.0.ln())
   from_lags = Harmonic { sine: size }.advanced(2.0 * corners.phase())
-  from_noise = 5.0 * scatter_per_noise * noise / mean_height(cycles) / mean_readings(cycles).sqrt()
+  height = mean(cycles, cycle => cycle.height)
+  readings = mean(cycles, cycle => F64(cycle.readings))
+  from_noise = 5.0 * scatter_per_noise * noise / height / readings.sqrt()
   max((ripple - from_lags).height() - from_noise, 0.0)
 }
 
@@ -74,14 +83,14 @@ pub fn may_be_two_valued(cycle: Cycle) -> Bool {
 // Whether the overtones' standard deviation, from one cycle to another, is small enough.
 pub fn have_same_shape(cycles: [Cycle], noise: F64) -> Bool {
   count = F64(cycles.size)
-  height = mean_height(cycles)
-  readings = mean_readings(cycles)
+  height = mean(cycles, cycle => cycle.height)
+  readings = mean(cycles, cycle => F64(cycle.readings))
 
   // This is in shares of the height, since the square of a vast or a tiny swing wouldn't fit.
   var squares = 0.0
   for index in 0..4 {
-    mean = mean_of(cycles, cycle => cycle.overtones[index])
-    squares += cycles.sum(cycle => ((cycle.overtones[index] - mean).height() / height).powi(2))
+    typical = mean_harmonic(cycles, cycle => cycle.overtones[index])
+    squares += cycles.sum(cycle => ((cycle.overtones[index] - typical).height() / height).powi(2))
   }
 
   scatter = (squares / (4.0 * (count - 1.0))).sqrt()

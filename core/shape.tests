@@ -1,5 +1,15 @@
 import ./samples { steady }
 
+// A cycle that's 3 high, and starts `angle` radians after its fundamental rises through 0.
+fn shaped(angle: F64, third: Harmonic, fifth: Harmonic = Harmonic {}) -> Cycle {
+  Cycle {
+    ..steady,
+    height: 3.0,
+    fundamental: Harmonic { sine: 3.0 }.advanced(angle),
+    overtones: [Harmonic {}, third.advanced(3.0 * angle), Harmonic {}, fifth.advanced(5.0 * angle)],
+  }
+}
+
 test "teeth and spikes are jagged, and a lag's swing isn't, wherever the cycle starts" {
   (sine, cosine, is_jagged) = each(
     (1.0, 0.0, false),    // A square.
@@ -11,8 +21,7 @@ test "teeth and spikes are jagged, and a lag's swing isn't, wherever the cycle s
   )
 
   angle = each(0.0, 0.5, -2.0, 3.0)
-  var cycle = Cycle { ..steady, height: 3.0, fundamental: Harmonic { sine: 3.0 }.advanced(angle) }
-  cycle.overtones[1] = Harmonic { sine, cosine }.advanced(3.0 * angle)
+  cycle = shaped(angle, third: Harmonic { sine, cosine })
   expect cycle.fundamental.phase().is_near(angle, 1e-12)
   expect are_jagged([cycle; 3]) == is_jagged
 }
@@ -28,8 +37,6 @@ test "a jump is the part of the fifth harmonic that neither lags nor noise expla
   )
 
   angle = each(0.0, 0.5, -2.0, 3.0)
-  var cycle = Cycle { ..steady, height: 3.0, fundamental: Harmonic { sine: 3.0 }.advanced(angle) }
-  cycle.overtones[1] = Harmonic { sine: third }.advanced(3.0 * angle)
-  cycle.overtones[3] = (fifth * 0.6).advanced(5.0 * angle)
+  cycle = shaped(angle, Harmonic { sine: third }, fifth * 0.6)
   expect jump_in([cycle; 3], noise).is_near(jump, 1e-12)
 }

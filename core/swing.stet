@@ -1,6 +1,6 @@
 // Drives the relay, and cuts the readings that result into cycles.
 
-import ./cycles { Cycle, mean_height }
+import ./cycles { Cycle, mean }
 import ./failure { Obstacle }
 import ./history { History }
 import ./relay { Relay, is_allowed_hysteresis }
@@ -192,7 +192,7 @@ pub fn Swing.widen_if_shapes_keep_disagreeing(
     @disagreements = 0
   } else if @disagreements < history.latest.size + spoiled_cycles {
     @disagreements += 1
-  } else if @relay.widen(settings, mean_height(history.latest)) {
+  } else if @relay.widen(settings, mean(history.latest, cycle => cycle.height)) {
     @hysteresis_changed_at = time
   }
 }

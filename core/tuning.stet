@@ -1,11 +1,15 @@
 // What a successful experiment found.
 
 import math { pi }
-import ./cycles { Cycle }
+import ./cycles { Cycle, mean }
 import ./failure { Failure }
 import ./gains { Gains, Response }
 import ./settings { Effect, Settings }
 import ./shape { are_jagged, jump_in }
+
+// This is the longest Duration, about 36,000 years. A sum of Durations stops there and doesn't
+// overflow, so the proof about the mean period has to allow for that.
+const longest_micros = 1 << 60
 
 pub data Tuning {
   // These leave a wide margin for a process that changes. Start with them.
@@ -43,7 +47,7 @@ pub fn tuning_from(cycles: [Cycle], noise: F64, hysteresis: F64, settings: Setti
   var total_time = 0s
   for at, cycle in cycles {
     invariant if every done in cycles { done.period >= 0s } {
-      total_time.micros() == min(cycles[..at].sum(done => done.period.micros()), 1 << 60)
+      total_time.micros() == min(cycles[..at].sum(done => done.period.micros()), longest_micros)
     }
 
     total_time += cycle.period
@@ -97,10 +101,6 @@ fn is_usable(proposed: Gains, effect: Effect) -> Bool {
     and ki * effect.sign > 0.0
 }
 
-fn mean(cycles: [Cycle], value_of: fn(Cycle) -> F64) -> F64 {
-  cycles.sum(cycle => value_of(cycle) / F64(cycles.size))
-}
-
 // The period, height and holding output are means over all of the tuning's cycles, and the gains
 // are the recipes' for the mean response of those cycles.
 pub spec fn Tuning.follows_from_its_cycles(self, settings: Settings) -> Bool {
@@ -127,7 +127,8 @@ pub spec fn Tuning.follows_from_its_cycles(self, settings: Settings) -> Bool {
     and identical(@brisk, response.brisk_gains())
     and @cycles.size > 0
     and if every cycle in @cycles { cycle.period >= 0s } {
-      @period.micros() == min(@cycles.sum(cycle => cycle.period.micros()), 1 << 60) / @cycles.size
+      @period.micros()
+        == min(@cycles.sum(cycle => cycle.period.micros()), longest_micros) / @cycles.size
     }
 }
 
