@@ -33,8 +33,8 @@ type Recipe = (F64, F64, F64)
 
 // The first four recipes were fitted to 42 processes, from almost pure dead time to almost a double
 // integrator. They give about the most integral action that keeps the loop's peak sensitivity under
-// 1.5 when cautious, and under 2 when brisk, on nearly all of them. tests/control.tests measures
-// that, so it can judge a new recipe. The rows go by sharpness.
+// 1.5 when cautious, and under 2 when brisk, on nearly all of them. tests/gain_quality.tests
+// measures that, so it can judge a new recipe. The rows go by sharpness.
 table Shape | sharpness: F64 | cautious: Recipe    | brisk: Recipe {
   // Three lags or more.
   sine      | 1.0 / 27.0     | (0.23, 0.27, 0.041) | (0.44, 0.8, 0.063)

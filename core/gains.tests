@@ -1,4 +1,4 @@
-// tests/control.tests judges the recipes. These check how they're blended and scaled.
+// tests/gain_quality.tests judges the recipes. These check how they're blended and scaled.
 
 fn brisk_at(sharpness: F64, is_jagged: Bool = false) -> Recipe {
   Gains { kp, ki, kd, .. } = Response { period: 1s, gain: 1.0, sharpness, is_jagged }.brisk_gains()

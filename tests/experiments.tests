@@ -3,9 +3,9 @@ import autotune { Effect, Gains, Range, Settings, Tuner }
 import math { pi }
 import random
 import ./simulators/chain { Chain, Load, at_rest, draw_chain }
+import ./simulators/typical { tank }
 
 const heater = Chain { delay: 1.0, lags: [5.0] }
-const tank = Chain { delay: 1.0, integrates: true }
 
 // Its swing is a triangle, which lasts four dead times and reaches one step to each side.
 test "a tank swings as the theory says" {

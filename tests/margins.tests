@@ -1,11 +1,13 @@
 // How near a controlled process is to instability, worked out from how it answers sine waves.
 //
 // Every signal changes once a tick, as in a `ChainSimulator`, so the formulas are exact for its
-// processes. control.tests checks them against a simulation. A sensor that measures less often is
-// approximated, by the mean age of its measurements.
+// processes. The tests below check them against a simulation. A sensor that measures less often
+// is approximated, by the mean age of its measurements.
 import autotune { Gains, Tuner }
 import math { pi, tau }
+import ./settling { errors_after_load }
 import ./simulators/chain { Chain, tick_seconds }
+import ./simulators/typical { dead_time_and_lag, tank_with_lag, three_lags }
 
 data Complex { real: F64, imaginary: F64 = 0.0 }
 
@@ -87,4 +89,26 @@ pub fn peak_sensitivity(model: Chain, gains: Gains) -> F64 {
 pub fn worst_peak(model: Chain, tuner: Tuner) -> F64? {
   tuning = tuner.tuning() catch _ { return none }
   max(peak_sensitivity(model, tuning.cautious), peak_sensitivity(model, tuning.brisk))
+}
+
+fn stronger(model: Chain, factor: F64) -> Chain { Chain { ..model, gain: model.gain * factor } }
+
+test "a simulated loop goes unstable just where its peak sensitivity says" {
+  model = each(dead_time_and_lag, three_lags, tank_with_lag, Chain { delay: 0.2, damping: 0.5 })
+  tuning = model.tune().tuning()
+  var factor = 1.0
+  while peak_sensitivity(stronger(model, factor), tuning.brisk).is_finite() { factor *= 1.05 }
+
+  for (share, is_stable) in [(0.9, true), (1.05, false)] {
+    errors = errors_after_load(stronger(model, factor * share), tuning, tuning.brisk)
+    quarter = errors.size / 4
+    expect (errors.last_items(quarter).sum() < errors.first_items(quarter).sum()) == is_stable
+  }
+}
+
+// With a dead time of one tick and only integral action, the sensitivity peaks at the highest
+// frequency, where it's 1 / (1 - ki * tick / 2).
+test "the peak sensitivity of the simplest loop is what the theory says" {
+  gains = Gains { kp: 0.0, ki: 1.0 / tick_seconds, kd: 0.0, filter_time: 0s }
+  expect peak_sensitivity(Chain {}, gains).is_near(2.0, 1e-6)
 }

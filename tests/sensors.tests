@@ -2,6 +2,7 @@
 import autotune { Range, Settings }
 import random
 import ./margins { worst_peak }
+import ./settling { errors_after_load, settles }
 import ./simulators/chain { Chain, Sampling, at_rest, draw_chain, tick }
 import ./simulators/draws { spread_between }
 
@@ -94,4 +95,16 @@ test "however coarse a sensor is, and however its steps are hidden, any gains ar
 
   // The steps still blur the swing's height, so a few of these may ring.
   expect peaks.count(peak => peak >= 3.0) <= 2 and peaks.size > 100
+}
+
+test "a coarse sensor gets advice and not false gains, and the advice works" {
+  model = Chain { delay: 0.04, lags: [0.4, 12.0], sensor_step: 0.44, noise: 0.012 }
+  expect model.tune().tuning() fails :timed_out(:too_coarse)
+
+  tuning = model.tune(Settings { ..at_rest, min_hysteresis: 0.88 }).tuning()
+  expect settles(errors_after_load(model, tuning, each(tuning.cautious, tuning.brisk)))
+}
+
+test "a flawless square wave is refused, since a sensor with two values gives the same readings" {
+  expect Chain { delay: 2.0 }.tune().tuning() fails :timed_out(:too_coarse)
 }

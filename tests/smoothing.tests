@@ -1,7 +1,7 @@
 // Sensors that smooth their readings, so that their noise wanders.
 import autotune { Range, Settings, Tuner }
 import random
-import ./margins { worst_peak }
+import ./margins { peak_sensitivity, worst_peak }
 import ./simulators/chain { Chain, ChainSimulator, at_rest, draw_chain, tick, tick_seconds }
 import ./simulators/draws { spread_between }
 import ./simulators/simulator { Simulator, checked_update }
@@ -171,4 +171,74 @@ test "whatever runs out of time only because of noise is told how to get a large
 
   expect refused > 20
   expect misled == 0
+}
+
+// Counted in readings, its lags are 250, 105 and 4, its dead time is 2, and its noise is smoothed
+// over 17. The first 20 readings show only about half of that noise.
+const smoothed = Chain {
+  gain: 1.4,
+  delay: 0.04,
+  lags: [5.0, 2.1, 0.08],
+  noise: 0.1,
+  smoothing: 0.34,
+}
+
+const lenient = Settings { ..at_rest, noise_time: 10 * tick, tolerance: 0.2, time_limit: 5m }
+
+// Whether there were gains. If there were, they have to be sound.
+fn is_tuned_soundly(model: Chain, settings: Settings, seed: Int) -> Bool {
+  tuning = model.tune(settings, seed).tuning() catch :timed_out(_) { return false }
+  expect peak_sensitivity(model, tuning.cautious) < 2.0
+  expect peak_sensitivity(model, tuning.brisk) < 3.0
+  true
+}
+
+// With these seeds, three cycles agree in period and height while noise makes them look sharp.
+// Their brisk gains would have a peak sensitivity over 7, and the first seed's would be unstable.
+test "noise that wanders isn't mistaken for the swing's shape" {
+  _ = is_tuned_soundly(smoothed, lenient, each(659, 3733, 2967, 3972, 3741, 3462))
+}
+
+// These seeds would get bad gains, if two cycles were held only to the limit that suits three.
+test "noise that wanders isn't mistaken for the shape when only two cycles are required" {
+  settings = Settings { ..lenient, required_cycles: 2 }
+  _ = is_tuned_soundly(smoothed, settings, each(6688, 7024, 6592, 2843))
+}
+
+test "through noise that wanders, many experiments still get gains, and all of those are sound" {
+  expect List.filled_by(200, seed => is_tuned_soundly(smoothed, lenient, seed)).count(it => it) > 90
+}
+
+test "a swing that's bent by wandering noise is explained, and the advice works" {
+  // With more time, a wider hysteresis would tune it.
+  hurried = Settings { ..lenient, time_limit: 30s }
+  expect smoothed.tune(hurried, 659).tuning() fails :timed_out(:shape_unsettled)
+  expect is_tuned_soundly(smoothed, lenient, 659)
+
+  settings = each(
+    Settings { ..lenient, step: 30.0 },
+    Settings { ..lenient, min_hysteresis: 0.6 },
+    Settings { ..lenient, noise_time: 170 * tick },
+  )
+
+  expect is_tuned_soundly(smoothed, settings, each(0..20))
+}
+
+// The noise runs from a fiftieth of the swing that the process has without it, to twice that swing.
+test "gains are sound on hundreds of other processes whose noise wanders" {
+  var rng = random.new(1), tuned = 0
+  for seed in 0..300 {
+    quiet = Chain {
+      delay: spread_between(edit rng, 0.01, 1.0),
+      lags: [spread_between(edit rng, 0.5, 10.0), spread_between(edit rng, 0.1, 4.0)],
+      integrates: rng.chance(0.25),
+    }
+
+    height = quiet.tune(lenient).tuning().height catch _ { continue }
+    noise = height * spread_between(edit rng, 0.02, 2.0)
+    model = Chain { ..quiet, noise, smoothing: spread_between(edit rng, 0.02, 1.0) }
+    if is_tuned_soundly(model, lenient, seed) { tuned += 1 }
+  }
+
+  expect tuned > 170
 }

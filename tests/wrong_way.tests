@@ -1,6 +1,10 @@
-// Processes that first move the wrong way, along a quick path beside their main one.
+// Processes that first move the wrong way, along a quick path beside their main one or, like a
+// boiler, by their rate of change.
 import autotune { Settings }
 import random
+import ./margins { worst_peak }
+import ./settling { errors_after_load, settles }
+import ./simulators/chain { Chain, draw_chain }
 import ./simulators/draws { spread_between }
 import ./simulators/multipath { Multipath, Path, lag_closing, usual }
 
@@ -40,4 +44,25 @@ test "whatever the size and timing of a wrong-way jump, it gets gains that hold 
   }
 
   expect unheld == 0
+}
+
+const boiler = Chain { delay: 2.0, lags: [0.2], lead: -3.5, integrates: true }
+
+test "both choices hold a process that first moves the wrong way" {
+  tuning = boiler.tune().tuning()
+  expect settles(errors_after_load(boiler, tuning, each(tuning.cautious, tuning.brisk)))
+}
+
+test "whichever way a process first jumps, it gets gains that hold it" {
+  // One process's jump is too small to sharpen its swing, and rings with a triangle's `kd`.
+  (direction, ringing) = each((-1.0, 0), (1.0, 1))
+  var rng = random.new(1), peaks = List<F64>()
+  for _ in 0..200 {
+    lead = direction * spread_between(edit rng, 0.05, 10.0)
+    model = Chain { ..draw_chain(edit rng), lead }
+    if worst_peak(model, model.tune()) is some(peak) { peaks.push(peak) }
+  }
+
+  expect peaks.count(peak => peak >= 3.0) <= ringing and peaks.all(peak => peak < 5.0)
+  expect peaks.size > 180
 }
