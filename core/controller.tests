@@ -1,7 +1,7 @@
-import ./samples { heater, plain_gains }
+import ./samples { for_controller, plain_gains, widest }
 import ./settings { Range }
 
-fn started(gains: Gains = plain_gains, settings: Settings = heater) -> Controller {
+fn started(gains: Gains = plain_gains, settings: Settings = for_controller) -> Controller {
   Controller.new(settings, gains, 40.0)
 }
 
@@ -33,7 +33,7 @@ test "a new target doesn't kick the output, and one that's refused leaves the ol
 }
 
 test "a cooler's output falls when the reading is low" {
-  cooler = Settings { ..heater, effect: :lowers }
+  cooler = Settings { ..for_controller, effect: :lowers }
   var controller = started(Gains { ..plain_gains, kp: -2.0, ki: -0.1 }, cooler)
   expect controller.update(0s, 58.0) == 36.0
   for second in 1..=1000 { _ = controller.update(second * 1s, 58.0) }
@@ -89,17 +89,19 @@ test "it has no time limit, and its clock may start anywhere" {
 }
 
 test "it refuses bad settings, and a starting output that isn't permitted" {
-  expect started(settings: Settings { ..heater, target: 80.0 }) fails :setting(:target)
-  expect Controller.new(heater, plain_gains, each(-0.1, 100.1, F64.nan())) fails :starting_output
-  expect Controller.new(heater, plain_gains, each(0.0, 100.0)).is_running()
+  expect started(settings: Settings { ..for_controller, target: 80.0 }) fails :setting(:target)
+  forbidden = each(-0.1, 100.1, F64.nan())
+  expect Controller.new(for_controller, plain_gains, forbidden) fails :starting_output
+  expect Controller.new(for_controller, plain_gains, each(0.0, 100.0)).is_running()
 }
 
 test "it checks even a setting that only the experiment uses" {
-  expect started(settings: Settings { ..heater, min_period: -1s }) fails :setting(:min_period)
+  settings = Settings { ..for_controller, min_period: -1s }
+  expect started(settings: settings) fails :setting(:min_period)
 }
 
 test "it refuses a gain that isn't finite or has the wrong sign, and a negative filter time" {
-  settings = Settings { ..heater, effect: each(:raises, :lowers) }
+  settings = Settings { ..for_controller, effect: each(:raises, :lowers) }
   sign = settings.effect.sign
   good = Gains { kp: 2.0 * sign, ki: 0.0, kd: 0.0, filter_time: 0s }
   bad = sign * each(-2.0, -1e-300, F64.infinity(), F64.nan())
@@ -188,7 +190,7 @@ test "a range has to include the original output, so that a stop can give it" {
   var controller = started()
   (low, high) = each((0.0, 29.9), (30.1, 100.0))
   expect controller.permit(low, high) fails :setting(:original_output)
-  expect controller.output() == 40.0 and controller.settings == heater
+  expect controller.output() == 40.0 and controller.settings == for_controller
 
   controller.permit(min(low, 30.0), max(high, 30.0))
   expect controller.update(0s, 80.1) == 30.0
@@ -210,9 +212,8 @@ test "no gains or readings, however wild, get a forbidden output" (
   readings: List<(u16, F64)>,
   is_huge: Bool,
 ) {
-  widest = Range { low: -F64.max_value(), high: F64.max_value() }
-  permitted_outputs = if is_huge { widest } else { heater.permitted_outputs }
-  settings = Settings { ..heater, safe_readings: widest, permitted_outputs }
+  permitted_outputs = if is_huge { widest } else { for_controller.permitted_outputs }
+  settings = Settings { ..for_controller, safe_readings: widest, permitted_outputs }
   gains = Gains {
     kp: sizes[0].abs(),
     ki: sizes[1].abs(),

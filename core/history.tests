@@ -1,8 +1,8 @@
-import ./samples { oven, steady }
+import ./samples { for_tuner, steady }
 
 const tall = Cycle { ..steady, height: 3.0 }
 
-fn obstacle_after(cycles: [Cycle], settings: Settings = oven, noise: F64 = 0.1) -> Obstacle? {
+fn obstacle_after(cycles: [Cycle], settings: Settings = for_tuner, noise: F64 = 0.1) -> Obstacle? {
   var history = History.new()
   for index, cycle in cycles { history.add(Cycle { ..cycle, number: index + 1 }, settings) }
   history.obstacle(settings, noise, hysteresis_changed_at: 0s)
@@ -19,9 +19,11 @@ test "the cycles that agree have to be consecutive" {
 }
 
 test "the caller chooses how many cycles agree, and how closely" {
-  expect obstacle_after([steady; 5], Settings { ..oven, required_cycles: 5 }) == :too_few_cycles
-  expect obstacle_after([steady; 6], Settings { ..oven, required_cycles: 5 }) is none
-  expect obstacle_after([steady, steady, tall, steady], Settings { ..oven, tolerance: 0.5 }) is none
+  expect obstacle_after([steady; 5], Settings { ..for_tuner, required_cycles: 5 })
+    == :too_few_cycles
+  expect obstacle_after([steady; 6], Settings { ..for_tuner, required_cycles: 5 }) is none
+  expect obstacle_after([steady, steady, tall, steady], Settings { ..for_tuner, tolerance: 0.5 })
+    is none
 }
 
 test "a drift doesn't agree, even if each cycle is close to the one before" {
@@ -54,7 +56,7 @@ test "the cycles' shapes have to agree, to 4% of their height" {
 }
 
 test "if only two cycles are required, their shapes have to agree to 2.5%" {
-  settings = Settings { ..oven, required_cycles: 2 }
+  settings = Settings { ..for_tuner, required_cycles: 2 }
   expect obstacle_after([steady, steady, bent(0, 0.14)], settings, noise: 0.0) is none
   expect obstacle_after([steady, steady, bent(0, 0.15)], settings, noise: 0.0) == :shape_unsettled
 }
@@ -90,7 +92,7 @@ test "one cycle that can't be trusted is enough, wherever it comes" {
 }
 
 test "one cycle that's shorter than min_period is enough, and comes before its other flaws" {
-  settings = Settings { ..oven, min_period: 100s }
+  settings = Settings { ..for_tuner, min_period: 100s }
   var cycles = [steady; 4]
   expect obstacle_after(cycles, settings) is none
   cycles[each(1..4)] = Cycle { ..steady, period: 100s - 1us, readings: each(9, 100) }
@@ -100,10 +102,10 @@ test "one cycle that's shorter than min_period is enough, and comes before its o
 test "cycles that agree are used only if they began after the hysteresis last changed" {
   var history = History.new()
   for number in 1..=4 {
-    history.add(Cycle { ..steady, number, start: number * 100s }, oven)
+    history.add(Cycle { ..steady, number, start: number * 100s }, for_tuner)
   }
 
-  expect history.obstacle(oven, 0.1, hysteresis_changed_at: 200s - 1us) is none
-  expect history.obstacle(oven, 0.1, hysteresis_changed_at: each(200s, 250s, 500s))
+  expect history.obstacle(for_tuner, 0.1, hysteresis_changed_at: 200s - 1us) is none
+  expect history.obstacle(for_tuner, 0.1, hysteresis_changed_at: each(200s, 250s, 500s))
     == :shape_unsettled
 }

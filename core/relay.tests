@@ -1,4 +1,4 @@
-import ./samples { oven }
+import ./samples { for_tuner }
 
 type Percent = Int where 0 <= it <= 100
 
@@ -7,7 +7,7 @@ test "after any corrections, the last center is in the middle half of the new le
   step: Percent,
   duties: List<Percent>,
 ) {
-  settings = Settings { ..oven, original_output: F64(original), step: F64(step + 1) }
+  settings = Settings { ..for_tuner, original_output: F64(original), step: F64(step + 1) }
   var relay = Relay.new(settings, 0.0, settings.target)
   for duty in duties {
     center = (relay.levels.low + relay.levels.high) / 2.0
@@ -17,7 +17,7 @@ test "after any corrections, the last center is in the middle half of the new le
   }
 }
 
-// The oven's safety limits are 20 from its target.
+// The safety limits are 20 from the target.
 test "widening triples the hysteresis, or takes a quarter of the height, up to its limit" {
   (before, height, after) = each(
     (0.5, 2.0, 1.5),
@@ -28,11 +28,11 @@ test "widening triples the hysteresis, or takes a quarter of the height, up to i
     (6.0, 14.0, 6.0),
   )
 
-  var relay = Relay.new(oven, before, oven.target)
-  expect relay.widen(oven, height) == (after != before) and relay.hysteresis == after
+  var relay = Relay.new(for_tuner, before, for_tuner.target)
+  expect relay.widen(for_tuner, height) == (after != before) and relay.hysteresis == after
 
   noise = before / 4.0
-  expect relay.is_widened(oven, noise) == (after != before)
-  relay.narrow(oven, noise)
+  expect relay.is_widened(for_tuner, noise) == (after != before)
+  relay.narrow(for_tuner, noise)
   expect relay.hysteresis == before
 }

@@ -1,11 +1,12 @@
-// Values that the tests of several modules start from.
+// Values and types that the tests of several modules start from.
 import ./cycles { Cycle }
 import ./gains { Gains }
 import ./settings { Range, Settings }
 import ./tuning { Tuning }
 import ./wave { Harmonic }
 
-pub const oven = Settings {
+// Settings for tests that make up their own readings. No simulated process goes with them.
+pub const for_tuner = Settings {
   target: 60.0,
   safe_readings: Range { low: 40.0, high: 80.0 },
   original_output: 40.0,
@@ -16,7 +17,15 @@ pub const oven = Settings {
 }
 
 // For a controller or a trial. Its original output differs from the 40 that those start from.
-pub const heater = Settings { ..oven, original_output: 30.0, step: 20.0 }
+pub const for_controller = Settings { ..for_tuner, original_output: 30.0, step: 20.0 }
+
+pub const widest = Range { low: -F64.max_value(), high: F64.max_value() }
+
+// A first reading's time that isn't 0, since a caller's clock may start anywhere.
+pub const clock_start = -7s
+
+// A small choice for a generated test, so that each of its values comes up often.
+pub type Few = Int where 0 <= it <= 4
 
 pub const plain_gains = Gains { kp: 2.0, ki: 0.1, kd: 0.0, filter_time: 0s }
 

@@ -1,8 +1,8 @@
-import ./samples { heater, plain_gains, plain_tuning }
+import ./samples { for_controller, plain_gains, plain_tuning }
 import ./settings { Range }
 
 fn planned(move: F64 = 5.0, band: F64 = 0.5, gains: Gains = plain_gains) -> Trial {
-  Trial.new(heater, plain_tuning, gains, move, band)
+  Trial.new(for_controller, plain_tuning, gains, move, band)
 }
 
 // Gives a reading each second from 0 s until the trial ends, and returns the time at which it did.
@@ -51,7 +51,7 @@ test "one reading outside the band starts the stretch again" {
 
 test "a stray reading at a repeated time starts the stretch again, but isn't an overshoot" {
   settings = Settings {
-    ..heater,
+    ..for_controller,
     target: 50.0,
     safe_readings: Range { low: 0.0, high: 100.0 },
     original_output: 50.0,
@@ -91,7 +91,7 @@ test "the time limit counts from the first reading" {
 
 test "a reading at the time limit is too late to pass" {
   var trial =
-    Trial.new(Settings { ..heater, time_limit: 902s }, plain_tuning, plain_gains, 5.0, 0.5)
+    Trial.new(Settings { ..for_controller, time_limit: 902s }, plain_tuning, plain_gains, 5.0, 0.5)
   expect ends_at(edit trial, second => if 301 <= second <= 601 { 65.0 } else { 60.0 }) == 902s
   expect trial.verdict() fails TrialFailure { leg: :third, reason: :timed_out }
 }
@@ -155,14 +155,14 @@ test "five swings of the reading and five of the output are allowed in each leg"
 test "it refuses what the controller does" {
   expect planned(gains: Gains { ..plain_gains, kp: -2.0 }) fails :kp
   expect Trial.new(
-    Settings { ..heater, step: 0.0 },
+    Settings { ..for_controller, step: 0.0 },
     plain_tuning,
     plain_gains,
     5.0,
     0.5,
   ) fails :setting(:step)
   expect Trial.new(
-    heater,
+    for_controller,
     Tuning { ..plain_tuning, holding_output: 101.0 },
     plain_gains,
     5.0,
@@ -171,17 +171,23 @@ test "it refuses what the controller does" {
 }
 
 test "it checks even a setting that only the experiment uses" {
-  settings = Settings { ..heater, min_period: -1s }
+  settings = Settings { ..for_controller, min_period: -1s }
   expect Trial.new(settings, plain_tuning, plain_gains, 5.0, 0.5) fails :setting(:min_period)
 }
 
 test "it refuses a band that's too narrow, a move that's too small, and a band that isn't safe" {
   expect planned(band: each(0.39, 0.0, -1.0, F64.nan())) fails :band
-  expect Trial.new(heater, Tuning { ..plain_tuning, noise: 0.0 }, plain_gains, 5.0, 0.0) fails :band
+  expect Trial.new(
+    for_controller,
+    Tuning { ..plain_tuning, noise: 0.0 },
+    plain_gains,
+    5.0,
+    0.0,
+  ) fails :band
   expect planned(move: each(1.0, -1.0, F64.nan())) fails :move
   expect planned(move: each(19.5, -19.5, F64.infinity())) fails :unsafe_band
   expect Trial.new(
-    Settings { ..heater, target: 79.5 },
+    Settings { ..for_controller, target: 79.5 },
     plain_tuning,
     plain_gains,
     -5.0,

@@ -1,4 +1,4 @@
-import ./samples { oven, steady }
+import ./samples { for_tuner, steady }
 import ./settings { Range }
 
 const unequal = [
@@ -8,7 +8,7 @@ const unequal = [
 ]
 
 test "the period, height and holding output are the means of the cycles that are shown" {
-  found = tuning_from(unequal, 0.25, 1.5, oven)
+  found = tuning_from(unequal, 0.25, 1.5, for_tuner)
   expect found.cycles == unequal and found.noise == 0.25 and found.hysteresis == 1.5
   expect found.period == 102s
   expect found.height.is_near(6.2 / 3.0, 1e-12)
@@ -22,7 +22,7 @@ test "the gains are for the mean response of all of those cycles" {
   third_gain = (0.05 / 20.0 + 0.12 / 20.0 / 27.0.to_radians().cos() + 0.1 / 16.0) * pi / 4.0
   response = Response { period: 102s, gain, sharpness: third_gain / gain }
 
-  found = tuning_from(unequal, 0.25, 1.5, oven)
+  found = tuning_from(unequal, 0.25, 1.5, for_tuner)
   (offered, expected) =
     each((found.cautious, response.cautious_gains()), (found.brisk, response.brisk_gains()))
   expect (offered.kp / expected.kp).is_near(1.0, 1e-12)

@@ -1,6 +1,6 @@
 // Gives the controller drawn readings, targets and ranges, beside a plain version of its rules.
 import autotune { Controller, Effect, Gains, Range, Settings }
-import /core/samples { heater }
+import /core/samples { Few, clock_start, for_controller }
 
 // README.md's formula, with none of the package's code. It keeps the error's own integral, and
 // filters the rate, where the package filters the reading.
@@ -42,7 +42,6 @@ fn PlainController.formula(self, error: F64) -> F64 {
   40.0 + @gains.kp * error + @gains.ki * @integral + @gains.kd * @rate
 }
 
-type Few = Int where 0 <= it <= 4
 type Safe = Int where 40 <= it <= 80
 type Margin = Int where -1 <= it <= 12
 
@@ -61,8 +60,8 @@ test "the controller agrees with a plain version, at any spacing and for any tar
     filter_time: sizes[3] * 2s,
   }
 
-  var controller = Controller.new(Settings { ..heater, effect }, gains, 40.0)
-  var plain = PlainController { gains }, now = -7s
+  var controller = Controller.new(Settings { ..for_controller, effect }, gains, 40.0)
+  var plain = PlainController { gains }, now = clock_start
   for step in steps + steps + steps {
     match step {
       :read_after(gap, reading) => {
@@ -98,8 +97,8 @@ test "setting the range that's in force before every reading changes no output" 
   readings: List<(Few, Safe)>,
 ) {
   gains = Gains { kp: 2.0, ki: 0.5, kd: 5.0, filter_time: 2s }
-  var alone = Controller.new(heater, gains, 40.0), now = 0s
-  range = each(heater.permitted_outputs, Range { low: 25.0, high: 35.0 })
+  var alone = Controller.new(for_controller, gains, 40.0), now = 0s
+  range = each(for_controller.permitted_outputs, Range { low: 25.0, high: 35.0 })
   alone.set_permitted_outputs(range)
 
   var reminded = copy alone

@@ -4,9 +4,7 @@ import autotune {
   Controller, Effect, Gains, Leg, Settings, SettledLeg, Trial, TrialFailure, TrialReason, Tuning,
 }
 import random
-import /core/samples { heater, plain_tuning }
-
-type Few = Int where 0 <= it <= 4
+import /core/samples { Few, clock_start, for_controller, plain_tuning }
 
 data Script {
   effect: Effect,
@@ -24,7 +22,6 @@ data Script {
 data Sample { time: Duration, reading: F64, output: F64, is_repeat: Bool }
 
 const time_limit = 10m
-const clock_start = -7s
 
 // The samples since the last one that was outside the band, without those at repeated times.
 fn stretch_of(samples: [Sample], target: F64) -> List<Sample> {
@@ -63,7 +60,7 @@ fn check_leg(leg: SettledLeg, samples: [Sample], began: Duration, target: F64, m
 
 // Runs a trial to its end, and returns the reason that it failed, if it did.
 fn watch(script: Script) -> TrialReason? {
-  settings = Settings { ..heater, effect: script.effect, time_limit }
+  settings = Settings { ..for_controller, effect: script.effect, time_limit }
   strength = script.effect.sign * 4.0.powi(script.strength)
   gains = Gains { kp: 0.5 * strength, ki: 0.1 * strength, kd: strength, filter_time: 2s }
   tuning = Tuning { ..plain_tuning, period: script.period * 10s }

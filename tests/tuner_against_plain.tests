@@ -3,10 +3,10 @@
 import autotune { Cycle, Effect, Range, Settings, Tuner }
 import math { tau }
 import random
+import /core/samples { Few, clock_start }
 
 type LegLength = Int where 1 <= it <= 14
 type Peak = Int where 0 <= it <= 6
-type Few = Int where 0 <= it <= 4
 
 // The readings go round these legs again and again, on alternate sides of the target.
 type Legs = List<(LegLength, Peak)> where 1 <= it.size <= 6
@@ -56,8 +56,6 @@ type Record {
   // Every cycle that `latest_cycles` ever showed.
   shown: List<Cycle> = [],
 }
-
-const clock_start = -7s
 
 fn Record.feed(edit self, time: Duration, reading: F64) {
   if not @tuner.is_running() { return }
