@@ -16,7 +16,7 @@ pub data Cycle {
   // Counted from the experiment's first reading.
   start: Duration,
   period: Duration,
-  // How long the output was at `outputs.high`.
+  // How long the higher of the two outputs was in use.
   high_time: Duration,
   outputs: Range,
   // The peak-to-peak height of the sine wave that best fits the readings.

@@ -26,7 +26,8 @@ pub Failure is Shown {
   }
 }
 
-// What an experiment was still waiting for when its time ran out.
+// What an experiment was still waiting for when its time ran out. A cycle that stalled counts as
+// lopsided.
 pub table Obstacle | symptom: Str {
   too_few_readings | "there were too few readings to measure the noise"
   no_crossing      | "the reading wasn't crossing the target"

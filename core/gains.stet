@@ -3,6 +3,7 @@
 // The classic rules, such as Ziegler and Nichols's, use only a swing's period and height, and each
 // of them makes some ordinary processes ring or go unstable. A swing's shape tells those processes
 // apart, so there's a recipe for each of five shapes, and a swing gets a blend of the nearest two.
+// If its reading jumps when the output flips, that blend is then made gentler.
 
 // With `error = target - reading` and time in seconds, the output is
 // `kp * error + ki * (the error's integral) + kd * (the error's rate of change)`.

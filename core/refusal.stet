@@ -1,4 +1,5 @@
-// Why a controller or a trial can't be made from what it was given.
+// Why a controller or a trial can't be made from what it was given, or why a controller refuses a
+// new target or range.
 
 import ./gains { Gains }
 import ./leg { Leg, Plan }

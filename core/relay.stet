@@ -123,7 +123,8 @@ pub fn Relay.narrow(edit self, settings: Settings, noise: F64) {
   @hysteresis = hysteresis_for(settings, noise)
 }
 
-// Centers the levels on the mean output of a cycle that was high for the share `duty` of its time.
+// Moves the levels' center toward the mean output of a cycle that was high for the share `duty` of
+// its time, and puts them at most one step to each side of it.
 pub fn Relay.recenter(edit self, settings: Settings, duty: F64) {
   require not duty.is_nan()
 

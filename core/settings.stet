@@ -1,4 +1,4 @@
-// What the caller says about an experiment, and the checks that it has to pass.
+// What the caller says about its process and its limits, and the checks that this has to pass.
 
 // Includes both of its ends.
 pub data Range { low: F64, high: F64 }
@@ -19,19 +19,28 @@ pub table Effect | sign: F64 {
   lowers         | -1.0
 }
 
+// An experiment, a trial and a controller all take these, and each checks every one of them. A
+// controller uses `target`, `safe_readings`, `original_output`, `permitted_outputs` and `effect`, a
+// trial also uses `time_limit`, and the rest are only for the experiment.
 pub data Settings {
-  // The reading to swing around.
+  // The reading that an experiment swings around, and that a trial or a controller first aims for.
   target: F64,
-  // A reading outside these limits ends the experiment.
+  // Any other reading ends an experiment or a trial, and stops a controller.
   safe_readings: Range,
-  // The output before the experiment, which is restored when it ends.
+  // The output that an experiment starts from. An experiment, a trial and a controller each give it
+  // once they've ended, so it has to be safe to leave on.
   original_output: F64,
+  // The output never leaves this range. A controller's can be changed while it runs.
   permitted_outputs: Range,
-  // The most that the output moves to either side of its center.
+  // How far the two outputs start to each side of `original_output`. It doesn't limit them, since
+  // corrections move both, and a stall sends one back to where it was before. They can then be more
+  // than two steps apart.
   step: F64,
-  // How long the whole experiment may take, including `noise_time`.
+  // How long an experiment may take, including `noise_time`. A trial gets as long again, from its
+  // own first reading. A controller has no time limit.
   time_limit: Duration,
-  // How long to hold the original output and measure the noise.
+  // How long to hold the original output and measure the noise. It's held for longer if that's too
+  // short for 20 readings.
   noise_time: Duration = 10s,
   effect: Effect = :raises,
   // How many consecutive cycles have to agree.
@@ -41,7 +50,8 @@ pub data Settings {
   // percent.
   tolerance: F64 = 0.1,
   // The reading has to pass the target by at least this much to flip the output, however little
-  // noise there is. A sensor that reads in coarse steps needs about two of its steps here.
+  // noise there is. The tuner may widen that. A sensor that reads in coarse steps needs about two
+  // of its steps here.
   min_hysteresis: F64 = 0.0,
   // A shorter cycle never supports gains. The readings can't show that a small, quick response has
   // a larger one on its way, so only the caller can say so.

@@ -1,4 +1,5 @@
-// Drives the relay, and cuts the readings that result into cycles.
+// Drives the relay, cuts the readings that result into cycles, and adjusts the relay if those are
+// lopsided, keep changing shape or stop coming.
 
 import ./cycles { Cycle, mean }
 import ./failure { Obstacle }
@@ -239,7 +240,7 @@ fn overdue_after(cycle: Cycle) -> Duration {
   if cycle.has_stalled { cycle.period } else { cycle.period * periods_until_overdue }
 }
 
-// Whether the output has been still for the last quarter of the swing's time. Any experiment that
+// Whether the output hasn't flipped for the last quarter of the swing's time. Any experiment that
 // succeeds has at least six half cycles, so that's longer than one of them could have been.
 pub fn Swing.has_stopped(self, time: Duration) -> Bool {
   last_flip = @last_flip() else return true

@@ -1,5 +1,5 @@
 // Gives the tuner drawn readings, and checks all that it says against what its caller saw. The
-// answers are worked out plainly from NOTES.md, with none of the package's code.
+// answers are worked out plainly from README.md and NOTES.md, with none of the package's code.
 import autotune { Cycle, Effect, Range, Settings, Tuner }
 import math { tau }
 import random
