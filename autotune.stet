@@ -92,7 +92,7 @@ pub type Tuner {
   claim if @stage is :swinging(swing) {
     swing.relay.has_permitted_levels(@settings)
       and swing.has_allowed_hysteresis(@settings, @history)
-      and swing.obstacle(@settings, @history) is not none
+      and @history.obstacle(@settings, swing.noise, swing.hysteresis_changed_at) is not none
   }
 
   // The swing's own records agree with the clock, the flips and the moves.
@@ -204,7 +204,7 @@ pub fn Tuner.update(edit self, now: Duration, reading: F64) -> F64 {
 
   // The hysteresis is never changed in place of offering gains.
   claim if old @stage is :swinging(before) and @is_running() {
-    before.obstacle(@settings, @history) is not none
+    @history.obstacle(@settings, before.noise, before.hysteresis_changed_at) is not none
   }
 
   claim if old @stage is :swinging(before) and @stage is :tuned(found) {
