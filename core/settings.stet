@@ -36,8 +36,8 @@ pub data Settings {
   // corrections move both, and a stall sends one back to where it was before. They can then be more
   // than two steps apart.
   step: F64,
-  // How long an experiment may take, including `noise_time`. A trial gets as long again, from its
-  // own first reading. A controller has no time limit.
+  // How long an experiment may take, including `noise_time`. A trial gets the same time afresh,
+  // from its own first reading. A controller has no time limit.
   time_limit: Duration,
   // How long to hold the original output and measure the noise. It's held for longer if that's too
   // short for 20 readings.
