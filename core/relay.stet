@@ -103,10 +103,11 @@ pub fn Relay.follow(edit self, target: F64, reading: F64) -> Bool {
 
 // Makes the swing larger, and says whether there was room to.
 pub fn Relay.widen(edit self, settings: Settings, height: F64) -> Bool {
-  // The reading overshoots the hysteresis, so most of the room is left for that.
+  // The reading overshoots the hysteresis, so most of the room is left for that. Dividing each side
+  // gives the same answer as dividing the smaller, and is far quicker to prove.
   Range { low, high } = settings.safe_readings
-  widest = min(settings.target - low, high - settings.target) / 4.0
-  wider = min(max(widening_factor * @hysteresis, widened_per_height * height), widest)
+  limit = min((settings.target - low) / 4.0, (high - settings.target) / 4.0)
+  wider = min(max(widening_factor * @hysteresis, widened_per_height * height), limit)
 
   // There's always room for a quarter, but the prover can't follow rounding at every scale.
   is_wider = wider > @hysteresis and settings.has_room_for(wider)
