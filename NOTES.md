@@ -18,12 +18,12 @@ None.
 ### The experiment
 - Refusing is better than gains that may ring, so long as the advice leads to gains.
 - The experiment starts with its first reading. The safety limits apply from then, so they have to allow for a cold start. A reading exactly at a limit is safe.
-- Noise is the standard deviation around a straight-line drift. If four times that would reach a safety limit, the experiment ends before the output moves.
+- Noise is the standard deviation around a straight-line drift. If four times that would reach a safety limit, the experiment ends as too noisy, before the output moves.
 - The latest `required_cycles` cycles are judged as each one ends. If their shapes disagree `required_cycles` + 3 times in a row, the hysteresis is widened, even if they're lopsided too. That run is broken by a cycle that has too few readings or is too low or too coarse to count, and by a change of hysteresis.
 - Widening triples the hysteresis, or takes it to a quarter of those cycles' mean height if that's more, but stops at rule 6's limit. One that's at or beyond that limit stays as it is.
 - If a widened hysteresis leaves the output still for more than three times the longest of the latest cycles, it goes back to what it started as. It may then be widened again.
 - A cycle in which the hysteresis changes, even at the flip that begins it, isn't used for corrections. While it's among the latest cycles, their shapes don't count as agreeing.
-- The first cycle starts at the first flip.
+- The first cycle starts at the first flip. It isn't used for corrections, and nor is a cycle of fewer than 10 readings.
 - A cycle is lopsided if the output is high for under 45% or over 55% of it. The outputs are then centered on its mean output, moving at most a quarter of the gap between them and a quarter of the way to an end of the permitted range, and they close in if that range is in the way.
 - A flip is overdue once it has taken three times as long as each of the latest cycles, or once as long as one that stalled. The output in use then goes back to what it was before the outputs were last centered, if that pushes harder. After twice that wait, it goes as far as it has ever been on that side. The other output stays where it is.
 - A cycle in which that moved an output has stalled, and counts as lopsided. At its end the outputs are centered halfway between the two that it ended with, one `step` to each side or less. For the rest of the experiment, each correction goes a quarter as far toward a cycle's mean output.
@@ -39,6 +39,8 @@ None.
 
 ### The controller
 - Before its first reading, its output is the starting output, unless a new range has cut that. A new target changes the output only from the next reading at a later time, and doesn't restart a controller that has stopped.
+- The integral and the rate are 0 for the first reading. The rate is the reading's, so a new target doesn't change it.
+- A range can be set at any time, even before the first reading, and `settings.permitted_outputs` reads it back. It may be wider than the last, and needn't include the starting output. One that leaves out the original output is refused as `:setting(:original_output)`, and any other bad one as `:setting(:permitted_outputs)`.
 - An output that was cut to a range stays cut until the next reading at a later time, even if the range is widened first.
 - A controller that has stopped accepts and refuses the same ranges as one that's running, and stays stopped.
 - The filter closes the share `gap / (filter_time + gap)` of its distance to each reading, where `gap` is the time since the reading before, so it's stable at any spacing.
@@ -47,9 +49,11 @@ None.
 - It checks all of the settings, even those that only the experiment uses, and so does a trial.
 
 ### The trial
-- The first leg begins at the first reading. The reading that settles a leg belongs to that leg alone, and so does its output, so the next leg counts ringing and overshoot afresh from the reading after.
+- The first leg begins at the first reading. The reading that settles a leg belongs to that leg alone, and so does its output, so the next leg's target applies from the reading after, and it counts ringing and overshoot afresh from there.
+- A band includes its edges. A reading outside it breaks the leg's stretch, even at a repeated time.
+- A leg's `settling_time` runs from its beginning to the first reading of the stretch that settled it.
 - A stretch's outputs are the controller's for each of its readings. That includes the trial's last reading, though that call returns the original output.
-- Overshoot is measured over the whole leg, including its stretch.
-- Readings within the band, and outputs between the ends of their range, don't reset the count toward ringing.
+- Overshoot is the furthest that the reading passed the leg's target, in the direction that the target moved, or 0. It's measured over the whole leg, including its stretch, and the first leg has none.
+- A loop is ringing if, within one leg, the reading goes from beyond one side of the band to beyond the other six times, or the output goes from one end of its range to the other six times. Readings within the band, and outputs between the ends, don't reset those counts.
 - If one reading could end a trial in several ways, whatever stops the controller comes first, then the time limit, then ringing, and passing comes last.
-- When time runs out, the output that's judged to be at an end of its range is the one that was being applied until then.
+- The time limit counts from the trial's first reading. When it runs out, the output that's judged to be at an end of its range is the one that was being applied until then.
