@@ -21,7 +21,7 @@ None.
 - Noise is the standard deviation around a straight-line drift. If four times that would reach a safety limit, the experiment ends as too noisy, before the output moves.
 - The latest `required_cycles` cycles are judged as each one ends. If their shapes disagree `required_cycles` + 3 times in a row, the hysteresis is widened, even if they're lopsided too. That run is broken by a cycle that has too few readings or is too low or too coarse to count, and by a change of hysteresis.
 - Widening triples the hysteresis, or takes it to a quarter of those cycles' mean height if that's more, but stops at rule 6's limit. One that's at or beyond that limit stays as it is.
-- If a widened hysteresis leaves the output still for more than three times the longest of the latest cycles, it goes back to what it started as. It may then be widened again.
+- If a widened hysteresis keeps the output from flipping for more than three times the longest of the latest cycles, it goes back to what it started as. It may then be widened again.
 - A cycle in which the hysteresis changes, even at the flip that begins it, isn't used for corrections. While it's among the latest cycles, their shapes don't count as agreeing.
 - The first cycle starts at the first flip. It isn't used for corrections, and nor is a cycle of fewer than 10 readings.
 - A cycle is lopsided if the output is high for under 45% or over 55% of it. The outputs are then centered on its mean output, moving at most a quarter of the gap between them and a quarter of the way to an end of the permitted range, and they close in if that range is in the way.
